@@ -1,0 +1,23 @@
+# Notes
+
+## Open questions
+SPEC.md gives no wire format, so README.md defines one. These choices need the owner's eye.
+- **Is a price for a box or for a kilo?** For a box. The feed carries no weights.
+- **Is "the next round" in the same lot?** Yes. Boxes left when the next lot opens stay unsold.
+- **Can a void reach into an earlier lot?** No. If it could, one lost message would put every
+  earlier sale of the day in doubt.
+- **Does a sale depend on a lost message that may have been its void?** Yes, so it's unresolved.
+- **Do lot numbers always rise?** They must. That is how lot 8 after lot 7 shows that no description
+  was lost between them.
+- **Does the feed mark its end?** No, so messages lost after the last one heard can't be noticed,
+  and a sale whose void was lost there stays confirmed.
+
+## Rules that must always hold
+1. I pay the round's starting price less one step for each tick, to the cent, and never below zero.
+2. A lot's sold and remaining boxes add up to its total. No box is sold twice.
+3. A void gives back exactly that sale's boxes, once, and I'm not charged for them.
+4. Nothing on my note is a guess. A sale that a lost message could have changed is marked
+   unresolved, and is left out of my total.
+5. A lot keeps everything from the lot before it that its message doesn't mention.
+6. A display that joins with the catch-up messages shows, from that lot on, just what it would have
+   shown had it listened all along.
