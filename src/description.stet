@@ -1,0 +1,52 @@
+// What a lot is and how its clock is set, and how a lot inherits that from the one before it.
+import ./round { Price, Step }
+
+pub type Boxes = Int where it >= 1
+
+// In a lot message, none means "unchanged". In a decoded lot, it means "not known".
+pub data Description {
+  species: Text? = none,
+  grade: Text? = none,
+  vessel: Text? = none,
+  boxes: Boxes? = none,
+  price: Price? = none,
+  step: Step? = none,
+}
+
+pub fn Description.is_complete(self) -> Bool {
+  @species is not none
+    and @grade is not none
+    and @vessel is not none
+    and @boxes is not none
+    and @price is not none
+    and @step is not none
+}
+
+spec fn inherits<T: Exact + Equal>(now: T?, before: T?, mentioned: T?) -> Bool {
+  if mentioned is none { now == before } else { now == mentioned }
+}
+
+pub fn Description.changed_by(self, changes: Description) -> Description {
+  claim inherits(result.species, @species, changes.species)
+  claim inherits(result.grade, @grade, changes.grade)
+  claim inherits(result.vessel, @vessel, changes.vessel)
+  claim inherits(result.boxes, @boxes, changes.boxes)
+  claim inherits(result.price, @price, changes.price)
+  claim inherits(result.step, @step, changes.step)
+
+  Description {
+    species: changes.species else @species,
+    grade: changes.grade else @grade,
+    vessel: changes.vessel else @vessel,
+    boxes: changes.boxes else @boxes,
+    price: changes.price else @price,
+    step: changes.step else @step,
+  }
+}
+
+test "a lot keeps what it doesn't mention, and what wasn't known stays unknown" {
+  before = Description { species: "cod", boxes: 10, price: 60.00 }
+  now = before.changed_by(Description { boxes: 6, grade: "B" })
+  expect now == Description { species: "cod", grade: "B", boxes: 6, price: 60.00 }
+  expect not now.is_complete()
+}
