@@ -1,0 +1,91 @@
+// The feed's messages, and how each is written as a line.
+import ./description { Boxes, Description }
+import ./problem { Problem }
+import ./round { Money, Price, Step }
+
+pub type Number = Int where it >= 1
+
+// A run of message numbers, which includes both ends.
+pub data Span { first: Number, last: Number } where first <= last
+
+pub type Signal =
+  | lot(number: Number, changes: Description)
+  | start(price: Price?)  // Without a price, the round starts at the lot's.
+  | tick(count: Number)
+  | stop(buyer: Text)
+  | pass                // A stop with no buyer.
+  | sale(boxes: Boxes)  // The feed calls this "take".
+  | void(sale: Number)  // A sale goes by the number of its take message.
+
+// Only a tick may stand for more than one message number.
+pub data Message { span: Span, signal: Signal }
+
+pub fn parse(line: Str) -> Message {
+  words = line.words().list()
+  numbering = words.first() else fail Problem.bad_numbering
+  span = parse_span(numbering) else fail Problem.bad_numbering
+  signal = parse_signal(words[1..])
+  if span.first != span.last and signal is not :tick(_) { fail Problem.bad_numbering }
+  if signal is :tick(count) and count <= span.last - span.first { fail Problem.too_few_ticks }
+  Message { span, signal }
+}
+
+fn parse_span(word: Str) -> Span? {
+  (from, to) = word.cut('-')
+  first = try Number.of(try from.parse_digits(10))
+  last = try Number.of(try (to else from).parse_digits(10))
+  if first <= last { Span { first, last } } else { none }
+}
+
+fn parse_signal(words: [Str]) -> Signal {
+  match words {
+    ["lot", number, ..] => :lot(parse_number(number), parse_changes(words[2..]))
+    ["start"] => :start(none)
+    ["start", price] => :start(parse_price(price))
+    ["tick"] => :tick(1)
+    ["tick", count] => :tick(parse_number(count))
+    ["stop"] => :pass
+    ["stop", buyer] => :stop(parse_name(buyer))
+    ["take", boxes] => :sale(parse_number(boxes))
+    ["void", sale] => :void(parse_number(sale))
+    else => fail Problem.bad_message
+  }
+}
+
+fn parse_changes(words: [Str]) -> Description {
+  var changes = Description {}, seen = List<Str>()
+  for word in words {
+    (field, some(value)) = word.cut('=') else fail Problem.unknown_field
+    if seen.has(field) { fail Problem.repeated_field }
+    seen.push(field)
+    match field {
+      "species" => changes.species = parse_name(value)
+      "grade" => changes.grade = parse_name(value)
+      "vessel" => changes.vessel = parse_name(value)
+      "boxes" => changes.boxes = parse_number(value)
+      "price" => changes.price = parse_price(value)
+      "step" => changes.step = Step.of(parse_price(value)) else fail Problem.bad_step
+      else => fail Problem.unknown_field
+    }
+  }
+
+  changes
+}
+
+fn parse_number(word: Str) -> Number {
+  digits = word.parse_digits(10) else fail Problem.bad_number
+  Number.of(digits) else fail Problem.bad_number
+}
+
+fn parse_price(word: Str) -> Price {
+  // Money.read would also accept a sign or an exponent.
+  if not word.bytes.all(byte => byte.is_digit() or byte == '.') { fail Problem.bad_price }
+  amount = Money.read(word) else fail Problem.bad_price
+  Price.of(amount) else fail Problem.bad_price
+}
+
+// Reports print ? for what isn't known, so it can't be a name.
+fn parse_name(word: Str) -> Text {
+  if word is "" | "?" or word.chars.any(char => char.is_unsafe_to_print()) { fail Problem.bad_name }
+  word
+}

@@ -1,0 +1,41 @@
+test "each kind of message is read" {
+  expect parse("7 tick") == Message { span: Span { first: 7, last: 7 }, signal: :tick(1) }
+  expect parse("3-9\ttick  12 ") == Message { span: Span { first: 3, last: 9 }, signal: :tick(12) }
+  expect parse("1 lot 8").signal == :lot(8, Description {})
+  expect parse("1 lot 8 step=0.5 vessel=Havørn").signal
+    == :lot(8, Description { vessel: "Havørn", step: 0.50 })
+  expect parse("1 start").signal == :start(none)
+  expect parse("1 start 58").signal == :start(58.00)
+  expect parse("1 stop").signal == :pass
+  expect parse("1 stop anna").signal == :stop("anna")
+  expect parse("1 take 4").signal == :sale(4)
+  expect parse("9 void 5").signal == :void(5)
+}
+
+test "a message needs a number" {
+  line = each("", "tick", "0 tick", "-1 tick", "5-3 tick", "3- tick", "3-5 start")
+  expect parse(line) fails :bad_numbering
+}
+
+test "a message has just its own words" {
+  expect parse(each("1", "1 bid", "1 lot", "1 take", "1 void", "1 stop a b")) fails :bad_message
+}
+
+test "a count is a positive whole number" {
+  expect parse("1 take {each("0", "-1", "1.5", "9223372036854775808")}") fails :bad_number
+}
+
+test "a price is never rounded" {
+  price = each("1.005", "-1", "1e2", ".", "1,50", "92233720368547758.08")
+  expect parse("1 start {price}") fails :bad_price
+}
+
+test "a name is safe to print" {
+  expect parse("1 lot 1 vessel={each("", "?", "a\u{1b}[2J")}") fails :bad_name
+}
+
+expect parse("3-5 tick") fails :too_few_ticks
+expect parse("1 lot 1 step=0") fails :bad_step
+expect parse("1 lot 1 colour=red") fails :unknown_field
+expect parse("1 lot 1 cod") fails :unknown_field
+expect parse("1 lot 1 boxes=1 boxes=2") fails :repeated_field

@@ -1,0 +1,13 @@
+// The reasons to refuse a feed.
+
+pub table Problem | message: Str {
+  bad_numbering   | "expected a message number from 1 up, or a range such as 3-9 before a tick"
+  bad_message     | "expected lot N [FIELD=VALUE...], start [PRICE], tick [N], stop [BUYER], take N or void N"
+  bad_number      | "expected a whole number from 1 up"
+  too_few_ticks   | "a range of messages needs at least one tick for each"
+  bad_price       | "expected a price in whole cents, such as 12.50"
+  bad_step        | "a step must be at least 0.01"
+  bad_name        | "a name can't be empty, be ?, or hold control characters"
+  unknown_field   | "expected species=, grade=, vessel=, boxes=, price= or step="
+  repeated_field  | "the lot gives a field twice"
+}
