@@ -10,4 +10,7 @@ pub table Problem | message: Str {
   bad_name        | "a name can't be empty, be ?, or hold control characters"
   unknown_field   | "expected species=, grade=, vessel=, boxes=, price= or step="
   repeated_field  | "the lot gives a field twice"
+  oversold        | "the lot has fewer boxes left than that"
+  no_such_sale    | "the void names no take message of this lot"
+  voided_twice    | "that sale is already void"
 }

@@ -1,0 +1,142 @@
+// One lot's sales, and the count of its boxes.
+import ./description { Boxes }
+import ./message { Number, Span }
+import ./problem { Problem }
+import ./round { Count, Round }
+
+pub type Standing = stands | maybe_voided | voided
+
+// A field is none if no message that was heard gives it.
+pub data Sale {
+  number: Number,
+  buyer: Text?,
+  boxes: Boxes?,
+  round: Round?,
+  standing: Standing = :stands,
+}
+
+// The boxes that have certainly left the lot with this sale.
+pub fn Sale.certain_boxes(self) -> Count {
+  claim if @standing == :stands and @boxes is some(boxes) { result == boxes } else { result == 0 }
+
+  if @standing == :stands { @boxes else 0 } else { 0 }
+}
+
+// Whether this sale leaves it open how many boxes remain.
+fn Sale.is_uncounted(self) -> Bool {
+  @standing == :maybe_voided or (@standing == :stands and @boxes is none)
+}
+
+pub data Balance { sold: Count, remaining: Count }
+
+pub type Stock {
+  pub readonly total: Boxes?,
+  pub readonly sales: List<Sale> = [],  // In order of their numbers.
+  pub readonly sold: Count = 0,
+  // Runs of lost messages that may have held whole sales, in order.
+  pub readonly blind_spots: List<Span> = [],
+  uncounted_sales: Count = 0,
+  // No sale before this index still stands, so a lot with many gaps needn't visit those again.
+  first_standing: Size = 0,
+}
+  claim @sold == @sales.sum(sale => sale.certain_boxes())
+  // No box is sold twice.
+  claim if @total is some(total) { @sold <= total }
+  claim @uncounted_sales == @sales.count(sale => sale.is_uncounted())
+  claim @first_standing <= @sales.size
+  claim every i in 0..@first_standing { @sales[i].standing != :stands }
+
+pub fn Stock.new(total: Boxes?) -> Stock {
+  claim result.total == total and result.sales.is_empty()
+
+  Stock { total }
+}
+
+// Returns none if lost messages leave the count open.
+pub fn Stock.balance(self) -> Balance? {
+  claim if result is some(balance) {
+    @total is some(total) and balance.sold + balance.remaining == total
+  }
+
+  claim if result is some(balance) { balance.sold == @sales.sum(sale => sale.certain_boxes()) }
+  claim (result is none)
+    == (@total is none or @blind_spots.size > 0 or @sales.any(sale => sale.is_uncounted()))
+
+  total = try @total
+  if @uncounted_sales > 0 or @blind_spots.size > 0 { return none }
+  Balance { sold: @sold, remaining: total - @sold }
+}
+
+pub fn Stock.sell(edit self, sale: Sale) {
+  require if @sales.last() is some(last) { last.number < sale.number }
+  claim if @total is some(total) { fails == (old @sold + sale.certain_boxes() > total) }
+  claim if fails { identical(self, old self) } else { @sales == old @sales + [sale] }
+  claim @total == old @total
+
+  sold = @sold.checked_add(sale.certain_boxes()) else fail Problem.oversold
+  if @total is some(total) and sold > total { fail Problem.oversold }
+  @sold = sold
+  if sale.is_uncounted() { @uncounted_sales += 1 }
+  @sales.push(sale)
+}
+
+// Returns the sale, or none if it was made among lost messages.
+pub fn Stock.void(edit self, number: Number) -> Sale? {
+  claim @total == old @total and @sales.size == (old @sales).size
+  claim if fails or result is none { identical(self, old self) }
+
+  // Just the named sale is voided, only once, and just its boxes come back.
+  claim if succeeds and result is some(sale) {
+    sale.number == number
+      and sale.standing != :voided
+      and (old @sales).has(sale)
+      and @sales.has(Sale { ..sale, standing: :voided })
+      and @sold == old @sold - sale.certain_boxes()
+  }
+
+  claim every i, sale in old @sales {
+    if sale.number != number { @sales[i] == sale }
+  }
+
+  index = @sales.partition_point(sale => sale.number < number)
+  if index == @sales.size or @sales[index].number != number {
+    if @is_in_blind_spot(number) { return none }
+    fail Problem.no_such_sale
+  }
+
+  sale = @sales[index]
+  if sale.standing == :voided { fail Problem.voided_twice }
+  @sold -= sale.certain_boxes()
+  if sale.is_uncounted() { @uncounted_sales -= 1 }
+  @sales[index].standing = :voided
+  sale
+}
+
+fn Stock.is_in_blind_spot(self, number: Number) -> Bool {
+  index = @blind_spots.partition_point(span => span.last < number)
+  @blind_spots.get(index) is some(span) and span.first <= number
+}
+
+// Records that these lost messages may have held whole sales.
+pub fn Stock.add_blind_spot(edit self, lost: Span) {
+  require if @blind_spots.last() is some(previous) { previous.last < lost.first }
+
+  @blind_spots.push(lost)
+}
+
+// Records that a lost message may have voided any sale so far.
+pub fn Stock.doubt_sales(edit self) {
+  claim every sale in @sales { sale.standing != :stands }
+  claim @total == old @total and @sales.size == (old @sales).size
+
+  while @first_standing < @sales.size {
+    edit sale = @sales[@first_standing]
+    if sale.standing == :stands {
+      @sold -= sale.certain_boxes()
+      if not sale.is_uncounted() { @uncounted_sales += 1 }
+      sale.standing = :maybe_voided
+    }
+
+    @first_standing += 1
+  }
+}
