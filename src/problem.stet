@@ -1,6 +1,9 @@
 // The reasons to refuse a feed.
 
 pub table Problem | message: Str {
+  not_utf8        | "the line isn't UTF-8"
+  cut_short       | "the last line has no line ending, so it may have been cut short"
+  out_of_order    | "message numbers must rise"
   bad_numbering   | "expected a message number from 1 up, or a range such as 3-9 before a tick"
   bad_message     | "expected lot N [FIELD=VALUE...], start [PRICE], tick [N], stop [BUYER], take N or void N"
   bad_number      | "expected a whole number from 1 up"
@@ -14,3 +17,5 @@ pub table Problem | message: Str {
   no_such_sale    | "the void names no take message of this lot"
   voided_twice    | "that sale is already void"
 }
+
+pub data BadLine { line_number: Int, problem: Problem }

@@ -1,0 +1,39 @@
+// Reads a recorded feed, and finds the gaps in its numbering.
+import ./message { Message, Span }
+import ./problem { BadLine, Problem }
+
+pub data Entry { line_number: Int, message: Message, lost_before: Span? }
+
+pub fn parse(input: [u8]) -> List<Entry> {
+  var entries = List<Entry>(), rest = input, line_number = 0
+  while not rest.is_empty() {
+    line_number += 1
+
+    // Without this test, a "take 12" that was half written would pass for "take 1".
+    (line, some(after)) = rest.cut('\n') else fail BadLine { line_number, problem: :cut_short }
+    add_line(edit entries, line, line_number) catch problem {
+      fail BadLine { line_number, problem }
+    }
+
+    rest = after
+  }
+
+  entries
+}
+
+fn add_line(edit entries: List<Entry>, line: [u8], line_number: Int) {
+  text = line.trim().utf8() else fail Problem.not_utf8
+  if text.is_empty() or text.starts_with("#") { return }
+
+  heard = message.parse(text)
+  previous: Int = entries.last()?.message.span.last else 0
+  next = heard.span.first
+  if next <= previous { fail Problem.out_of_order }
+  lost_before: Span? = if next == previous + 1 {
+    none
+  } else {
+    Span { first: previous + 1, last: next - 1 }
+  }
+
+  entries.push(Entry { line_number, message: heard, lost_before })
+}
