@@ -15,7 +15,7 @@ pub type Signal =
   | stop(buyer: Text)
   | pass                // A stop with no buyer.
   | sale(boxes: Boxes)  // The feed calls this "take".
-  | void(sale: Number)  // A sale goes by the number of its take message.
+  | void(sale: Number)  // A sale goes by the number of its stop message.
 
 // Only a tick may stand for more than one message number.
 pub data Message { span: Span, signal: Signal }

@@ -1,21 +1,27 @@
 // The reasons to refuse a feed.
 
-pub table Problem | message: Str {
-  not_utf8        | "the line isn't UTF-8"
-  cut_short       | "the last line has no line ending, so it may have been cut short"
-  out_of_order    | "message numbers must rise"
-  bad_numbering   | "expected a message number from 1 up, or a range such as 3-9 before a tick"
-  bad_message     | "expected lot N [FIELD=VALUE...], start [PRICE], tick [N], stop [BUYER], take N or void N"
-  bad_number      | "expected a whole number from 1 up"
-  too_few_ticks   | "a range of messages needs at least one tick for each"
-  bad_price       | "expected a price in whole cents, such as 12.50"
-  bad_step        | "a step must be at least 0.01"
-  bad_name        | "a name can't be empty, be ?, or hold control characters"
-  unknown_field   | "expected species=, grade=, vessel=, boxes=, price= or step="
-  repeated_field  | "the lot gives a field twice"
-  oversold        | "the lot has fewer boxes left than that"
-  no_such_sale    | "the void names no take message of this lot"
-  voided_twice    | "that sale is already void"
+pub table Problem  | message: Str {
+  not_utf8         | "the line isn't UTF-8"
+  cut_short        | "the last line has no line ending, so it may have been cut short"
+  out_of_order     | "message numbers must rise"
+  bad_numbering    | "expected a message number from 1 up, or a range such as 3-9 before a tick"
+  bad_message      | "expected lot N [FIELD=VALUE...], start [PRICE], tick [N], stop [BUYER], take N or void N"
+  bad_number       | "expected a whole number from 1 up"
+  too_few_ticks    | "a range of messages needs at least one tick for each"
+  bad_price        | "expected a price in whole cents, such as 12.50"
+  bad_step         | "a step must be at least 0.01"
+  bad_name         | "a name can't be empty, be ?, or hold control characters"
+  unknown_field    | "expected species=, grade=, vessel=, boxes=, price= or step="
+  repeated_field   | "the lot gives a field twice"
+  oversold         | "the lot has fewer boxes left than that"
+  no_such_sale     | "the void names no buyer's stop in this lot"
+  voided_twice     | "that sale is already void"
+  no_first_lot     | "message 1 must be a lot with species, grade, vessel, boxes, price and step"
+  lot_out_of_order | "lot numbers must rise"
+  expected_round   | "the clock isn't running, so expected lot, start or void"
+  expected_stop    | "the clock is running, so expected tick or stop"
+  expected_take    | "a buyer has stopped the clock, so expected take"
+  below_zero       | "the ticks take the price below zero"
 }
 
 pub data BadLine { line_number: Int, problem: Problem }

@@ -1,0 +1,58 @@
+import ./stock { Balance, Sale }
+
+const first_lot = "1 lot 7 species=cod grade=A vessel=Tern boxes=10 price=60 step=0.25"
+
+// Decodes the first lot's message, and then these, which have commas between them.
+fn lots_after(messages: Str) -> List<Lot> {
+  decode(feed.parse("{first_lot}\n{messages.replace(", ", "\n")}\n"))
+}
+
+fn sales_after(messages: Str) -> List<Sale> {
+  lots_after(messages).flat_map(lot => copy lot.stock.sales)
+}
+
+test "unsold boxes are carried into the next round" {
+  lots = lots_after("2 start, 3 tick 12, 4 stop anna, 5 take 4, 6 start, 7 stop bram, 8 take 5")
+  expect lots[0].stock.sales.map(sale => sale.round?.price()) == [57.00, 60.00]
+  expect lots[0].stock.balance() == Balance { sold: 9, remaining: 1 }
+}
+
+test "a start's own price lasts for one round" {
+  sales = sales_after("2 start 50, 3 tick, 4 stop anna, 5 take 1, 6 start, 7 stop anna, 8 take 1")
+  expect sales.map(sale => sale.round?.price()) == [49.75, 60.00]
+}
+
+test "a later lot inherits the description, and not the unsold boxes" {
+  lots = lots_after("2 start, 3 stop anna, 4 take 4, 5 lot 8 step=1, 6 lot 12 grade=B")
+  expect lots[2].description == Description { ..lots[0].description, step: 1.00, grade: "B" }
+  expect lots[2].stock.balance() == Balance { sold: 0, remaining: 10 }
+}
+
+test "a buyer's stop at the end of the feed is kept" {
+  expect sales_after("2 start, 3 stop anna").map(sale => (sale.number, sale.boxes)) == [(3, none)]
+}
+
+table Contradiction | messages: Str                              | problem: Problem {
+  early_tick        | "2 tick"                                   | :expected_round
+  second_take       | "2 start, 3 stop anna, 4 take 1, 5 take 1" | :expected_round
+  early_lot         | "2 start, 3 lot 8"                         | :expected_stop
+  second_stop       | "2 start, 3 stop anna, 4 stop bram"        | :expected_take
+  below_zero        | "2 start, 3 tick 240, 4 tick"              | :below_zero
+  oversold          | "2 start, 3 stop anna, 4 take 11"          | :oversold
+  late_void         | "2 start, 3 stop anna, 4 take 1, 5 lot 8, 6 void 3" | :no_such_sale
+  same_lot          | "2 lot 7"                                  | :lot_out_of_order
+}
+
+test "a feed that contradicts itself is refused at that line" {
+  case = each(Contradiction.all)
+  line_number = case.messages.count(",") + 2
+  expect lots_after(case.messages) fails BadLine { .. }
+  _ = lots_after(case.messages) catch e {
+    expect e == BadLine { line_number, problem: case.problem }
+  }
+}
+
+test "the first message describes a lot in full" {
+  input = each("1 start\n", "1 lot 7 species=cod\n")
+  expect decode(feed.parse(input)) fails BadLine { problem: :no_first_lot, .. }
+}

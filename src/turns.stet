@@ -1,0 +1,26 @@
+// The order in which messages may come.
+import ./message { Signal }
+
+pub type Phase = idle | running | stopped
+
+pub table Kind | from: Phase | to: Phase {
+  lot          | :idle       | :idle
+  void         | :idle       | :idle
+  start        | :idle       | :running
+  tick         | :running    | :running
+  pass         | :running    | :idle
+  stop         | :running    | :stopped
+  sale         | :stopped    | :idle
+}
+
+pub fn kind_of(signal: Signal) -> Kind {
+  match signal {
+    :lot(_, _) => :lot
+    :void(_) => :void
+    :start(_) => :start
+    :tick(_) => :tick
+    :pass => :pass
+    :stop(_) => :stop
+    :sale(_) => :sale
+  }
+}
