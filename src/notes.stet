@@ -1,0 +1,122 @@
+// The buyers' sale notes.
+import unicode
+import ./cells { cell }
+import ./description { Description }
+import ./lot { Lot }
+import ./message { Number }
+import ./round { Money }
+import ./stock { Sale }
+
+// One line of a note.
+data Item { lot: Number?, description: Description, sale: Sale }
+
+type Status = confirmed | unresolved | void
+
+pub type TooMuchMoney {}
+
+// Lists what isn't known about a sale.
+fn Item.doubts(self) -> List<Text> {
+  var doubts = List<Text>()
+  if @lot is none or not @description.is_complete() { doubts.push("lot details") }
+  if @sale.buyer is none { doubts.push("buyer") }
+  if @sale.boxes is none { doubts.push("boxes") }
+  if @sale.round is none { doubts.push("price") }
+  if @sale.standing == :maybe_voided { doubts.push("may be void") }
+  doubts
+}
+
+spec fn is_certain(item: Item) -> Bool {
+  item.sale is Sale { standing: :stands, buyer: some(_), boxes: some(_), round: some(_), .. }
+    and item.lot is not none
+    and item.description is Description {
+      species: some(_),
+      grade: some(_),
+      vessel: some(_),
+      boxes: some(_),
+      price: some(_),
+      step: some(_),
+    }
+}
+
+fn Item.status(self) -> Status {
+  claim (result == :confirmed) == is_certain(self)
+  claim (result == :void) == (@sale.standing == :voided)
+
+  if @sale.standing == :voided { return :void }
+  if @doubts().is_empty() { :confirmed } else { :unresolved }
+}
+
+spec fn cents_owed(item: Item) -> Int {
+  if is_certain(item) and item.sale.round is some(round) and item.sale.boxes is some(boxes) {
+    (round.start.units - round.step.units * round.ticks) * boxes
+  } else {
+    0
+  }
+}
+
+// Only a confirmed sale has an amount.
+fn Item.amount(self) -> Money? {
+  claim if succeeds { (result?.units else 0) == cents_owed(self) }
+
+  (:confirmed, some(round), some(boxes)) = (@status(), @sale.round, @sale.boxes) else return none
+  cents = round.price().units.checked_mul(boxes) else fail TooMuchMoney {}
+  Money.units(cents)
+}
+
+fn total_due(items: [Item]) -> Money {
+  claim if succeeds { result.units == items.sum(item => cents_owed(item)) }
+
+  var total: Money = 0
+  for item in items {
+    if item.amount() is some(amount) { total = total.checked_add(amount) else fail TooMuchMoney {} }
+  }
+
+  total
+}
+
+fn Item.row(self) -> List<Text> {
+  status = @status()
+  [
+    "{@sale.number}",
+    cell(@lot),
+    cell(@description.species),
+    cell(@description.grade),
+    cell(@description.vessel),
+    cell(@sale.boxes),
+    cell(@sale.round?.price()),
+    if status == :void { "-" } else { cell(@amount()) },
+    if status == :unresolved { "unresolved: {@doubts().join(", ")}" } else { status.name },
+  ]
+}
+
+fn note(buyer: Text?, items: [Item]) -> Text {
+  var rows: List<List<Text>> = [
+    ["sale", "lot", "species", "grade", "vessel", "boxes", "price", "amount", "status"],
+  ]
+  for item in items { rows.push(item.row()) }
+
+  var text = "Sale note for {buyer else "an unknown buyer"}\n"
+  text += unicode.format_table(rows, [:right, :right, :left, :left, :left, :right, :right, :right])
+  text += "Total due: {total_due(items)}"
+  unresolved = items.count(item => item.status() == :unresolved)
+  if unresolved > 0 {
+    text += ", not counting {unresolved.with_noun("unresolved sale", "unresolved sales")}"
+  }
+
+  text + "\n"
+}
+
+// One note for each buyer, in order of name. Sales whose buyer isn't known come last.
+pub fn report(lots: [Lot]) -> Text {
+  var by_buyer = Map<Text?, List<Item>>()
+  for lot in lots {
+    for sale in lot.stock.sales {
+      item = Item { lot: lot.number, description: lot.description, sale }
+      by_buyer.get_or_insert(sale.buyer, []).push(item)
+    }
+  }
+
+  var buyers = by_buyer.keys()
+  buyers.sort_by(buyer => (buyer is none, buyer else ""))
+  buyers.map(buyer => note(buyer, by_buyer[buyer])).join("\n")
+}
