@@ -25,13 +25,13 @@ fn hear(edit lots: List<Lot>, heard: Message) {
   edit current = lots.last() else {
     :lot(number, description) = heard.signal else fail Problem.no_first_lot
     if not description.is_complete() { fail Problem.no_first_lot }
-    lots.push(Lot(number, description))
+    lots.push(Lot(heard.span.first, number, description))
     return
   }
 
   current.hear(heard.span.first, heard.signal)
   if heard.signal is :lot(number, changes) {
     if current.number is some(previous) and number <= previous { fail Problem.lot_out_of_order }
-    lots.push(Lot(number, current.description.changed_by(changes)))
+    lots.push(Lot(heard.span.first, number, current.description.changed_by(changes)))
   }
 }

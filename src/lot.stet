@@ -3,7 +3,7 @@ import ./description { Description }
 import ./message { Number, Signal }
 import ./problem { Problem }
 import ./round { Price, Round }
-import ./stock { Sale, Stock }
+import ./stock { Balance, Sale, Stock }
 import ./turns { Phase, kind_of }
 
 // While the clock is stopped, the sale is waiting for its number of boxes.
@@ -23,16 +23,34 @@ table out_of_turn(phase: Phase) -> Problem {
   :stopped => :expected_take
 }
 
+pub type Happening = opened | passed(Round?) | sold(Sale) | voided(number: Number, sale: Sale?)
+
+// What happened at a message, and the count of boxes after it.
+pub data Event { message: Number, what: Happening, balance: Balance? }
+
 pub type Lot {
   pub readonly number: Number?,
   pub readonly description: Description,
   pub readonly stock: Stock,
   pub readonly clock: ClockState = :idle,
+  pub readonly events: List<Event> = [],
 }
   claim @stock.total == @description.boxes
+  // Every count that is reported adds up to the lot's total.
+  claim every event in @events {
+    if event.balance is some(balance) {
+      @description.boxes is some(total) and balance.sold + balance.remaining == total
+    }
+  }
 
-pub fn Lot.new(number: Number?, description: Description) -> Lot {
-  Lot { number, description, stock: Stock(description.boxes) }
+pub fn Lot.new(message: Number, number: Number, description: Description) -> Lot {
+  var lot = Lot { number, description, stock: Stock(description.boxes) }
+  lot.record(message, :opened)
+  lot
+}
+
+fn Lot.record(edit self, message: Number, what: Happening) {
+  @events.push(Event { message, what, balance: @stock.balance() })
 }
 
 // A lot message is only checked for its turn here. The caller opens the new lot.
@@ -62,14 +80,20 @@ pub fn Lot.hear(edit self, number: Number, signal: Signal) {
 
   match (@clock, signal) {
     (:idle, :lot(_, _)) => {}
-    (:idle, :void(sale)) => _ = @stock.void(sale)
+    (:idle, :void(sale)) => {
+      voided = @stock.void(sale)
+      @record(number, :voided(sale, voided))
+    }
     (:idle, :start(price)) => @clock = :running(@new_round(price))
     (:running(none), :tick(_)) => {}
     (:running(some(round)), :tick(count)) => {
       next = round.after(count) else fail Problem.below_zero
       @clock = :running(next)
     }
-    (:running(_), :pass) => @clock = :idle
+    (:running(round), :pass) => {
+      @clock = :idle
+      @record(number, :passed(round))
+    }
     (:running(round), :stop(buyer)) => @clock = :stopped(Sale { number, buyer, boxes: none, round })
     (:stopped(sale), :sale(boxes)) => @settle(Sale { ..sale, boxes })
     else => fail out_of_turn(@clock.phase())
@@ -83,6 +107,7 @@ fn Lot.new_round(self, price: Price?) -> Round? {
 fn Lot.settle(edit self, sale: Sale) {
   @stock.sell(sale)
   @clock = :idle
+  @record(sale.number, :sold(sale))
 }
 
 // If a buyer has stopped the clock, records the sale without its number of boxes.

@@ -5,10 +5,12 @@ import ./auction
 import ./feed
 import ./notes
 import ./problem { BadLine }
+import ./stops
 
 // Decodes the feed of a falling-price fish auction clock. Reads standard input if there's no FILE.
 type Command =
   | notes(Source)  // print each buyer's sale note
+  | stops(Source)  // print the price and the remaining boxes at every stop
 
 data Source { file: cli.File? }
 
@@ -19,9 +21,16 @@ const exit_refused: u8 = 2
 const exit_output_lost: u8 = 3
 
 fn run(command: Command) -> Text {
-  :notes(source) = command
+  source = match command {
+    :notes(named) | :stops(named) => named
+  }
+
   entries = feed.parse(io.reader_or_stdin(source.file?.path()).read_all())
-  notes.report(auction.decode(entries))
+  lots = auction.decode(entries)
+  match command {
+    :notes(_) => notes.report(lots)
+    :stops(_) => stops.report(lots)
+  }
 }
 
 fn warn(text: Str) { io.print_error("fishclock: {text}") }

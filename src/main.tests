@@ -33,6 +33,26 @@ test "notes prints a note for each buyer" with scenarios {
   })
 }
 
+test "stops prints the price and the boxes at every stop" with scenarios {
+  stdout = """
+    message  lot  event     start  step  ticks  price  buyer  boxes  sold  remaining
+          1    7  lot                                            10     0         10
+          4    7  sale      60.00  0.25     12  57.00  anna       4     4          6
+          9    7  sale      58.00  0.25      6  56.50  bram       6    10          0
+         11    7  void 9                               bram       6     4          6
+         14    7  sale      58.00  0.25      8  56.00  bram       5     9          1
+         16    8  lot                                             6     0          6
+         19    8  sale      41.00  0.25      3  40.25  anna       6     6          0
+         21    9  lot                                             6     0          6
+         24    9  no buyer  41.00  0.25     40  31.00                   0          6
+
+    """
+  input = morning + "21 lot 9\n22 start\n23 tick 40\n24 stop\n"
+  with_tool(() => {
+    expect run_command("stops", input: input) == CommandResult { stdout }
+  })
+}
+
 test "bad input prints only the reason" with scenarios {
   with_tool(() => {
     expect run_command("notes x") == refused("\"x\": no such file or folder")
@@ -58,6 +78,7 @@ test "damaged input is decoded or refused, without a panic" (position: u16, new_
   if new_byte is some(byte) { input[index] = byte } else { input.truncate(index) }
   lots = auction.decode(feed.parse(input)) catch _ { return }
   _ = notes.report(lots)
+  _ = stops.report(lots)
 }
 
 test "a reader that goes away ends the tool with 141" with scenarios {
