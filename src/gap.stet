@@ -1,0 +1,41 @@
+// What a run of lost messages may have held. Messages come in a fixed order, so a short gap has
+// room for only a few kinds: one message lost between two ticks can only have been a tick.
+import ./turns { Kind, Phase }
+
+// `from` and `to` are the clock's phases just before and just after the lost messages.
+pub data Gap { from: Phase, to: Phase, size: Int }
+
+table fewest_messages(from: Phase, to: Phase) -> Int {
+  :idle    | :idle    => 0
+  :idle    | :running => 1
+  :idle    | :stopped => 2
+  :running | :idle    => 1
+  :running | :running => 0
+  :running | :stopped => 1
+  :stopped | :idle    => 1
+  :stopped | :running => 2
+  :stopped | :stopped => 0
+}
+
+pub fn Gap.is_possible(self) -> Bool {
+  if @size == 0 { @from == @to } else { Kind.all.any(kind => @may_hold(kind)) }
+}
+
+pub fn Gap.may_hold(self, kind: Kind) -> Bool {
+  fewest_messages(@from, kind.from) + 1 + fewest_messages(kind.to, @to) <= @size
+}
+
+// Whether these messages, each in its turn, take the clock from one phase to the other.
+spec fn leads(from: Phase, kinds: [Kind], to: Phase) -> Bool {
+  first = kinds.first() else return from == to
+  first.from == from and leads(first.to, kinds[1..], to)
+}
+
+// Whatever was really lost, none of it is ruled out.
+proof fn nothing_is_overlooked(from: Phase, lost: [Kind], to: Phase) {
+  require leads(from, lost, to) and lost.size <= Int.max_value()
+  claim Gap { from, to, size: lost.size }.is_possible()
+  claim every kind in lost { Gap { from, to, size: lost.size }.may_hold(kind) }
+
+  if lost.first() is some(first) { nothing_is_overlooked(first.to, lost[1..], to) }
+}
