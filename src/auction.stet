@@ -1,37 +1,87 @@
 // Decodes a whole feed into lots.
-import ./description { Description }
 import ./feed { Entry }
 import ./lot { Lot }
-import ./message { Message }
+import ./message { Message, Number, Span }
 import ./problem { BadLine, Problem }
+import ./turns { Phase, kind_of }
 
-pub fn decode(entries: [Entry]) -> List<Lot> {
-  var lots = List<Lot>()
-  for entry in entries {
-    if entry.lost_before is not none {
-      fail BadLine { line_number: entry.line_number, problem: :out_of_order }
+// What the messages from some point up to the next lot message reveal.
+data Outlook { next_lot: Number? = none, earliest_voided: Number? = none }
+
+fn outlooks(entries: [Entry]) -> List<Outlook> {
+  var found = List<Outlook>(), outlook = Outlook {}
+  for entry in reverse entries {
+    match entry.message.signal {
+      :lot(number, _) => outlook = Outlook { next_lot: number }
+      :void(sale) => outlook.earliest_voided = min(sale, outlook.earliest_voided else sale)
+      else => {}
     }
 
-    hear(edit lots, entry.message) catch problem {
+    found.push(outlook)
+  }
+
+  found.reverse()
+  found
+}
+
+// Whether later messages show that no lot was opened among the lost ones. Either the lot numbers
+// leave no room for one, or a void reaches back across the gap.
+fn Outlook.rules_out_new_lot(self, last_lot_heard: Number?, lost: Span) -> Bool {
+  (last_lot_heard is some(last) and @next_lot is some(next) and next - 1 == last)
+    or (@earliest_voided is some(sale) and sale < lost.first)
+}
+
+type Auction { closed: List<Lot> = [], current: Lot, last_lot_heard: Number? }
+
+pub fn decode(entries: [Entry]) -> List<Lot> {
+  first = entries.first() else return []
+  opening = opening_lot(first.message)
+  if opening is none and first.lost_before is none {
+    fail BadLine { line_number: first.line_number, problem: :no_first_lot }
+  }
+
+  var auction = Auction { current: opening else Lot.unknown(), last_lot_heard: opening?.number }
+  ahead = outlooks(entries)
+  for index, entry in entries {
+    if index == 0 and opening is not none { continue }
+    auction.apply(entry, ahead[index]) catch problem {
       fail BadLine { line_number: entry.line_number, problem }
     }
   }
 
-  if edit lots.last() is some(last) { last.give_up_on_take() }
-  lots
+  auction.finish()
 }
 
-fn hear(edit lots: List<Lot>, heard: Message) {
-  edit current = lots.last() else {
-    :lot(number, description) = heard.signal else fail Problem.no_first_lot
-    if not description.is_complete() { fail Problem.no_first_lot }
-    lots.push(Lot(heard.span.first, number, description))
-    return
-  }
+// A feed that begins with a full description depends on nothing before it.
+fn opening_lot(first: Message) -> Lot? {
+  :lot(number, description) = first.signal else return none
+  if description.is_complete() { Lot(first.span.first, number, description) } else { none }
+}
 
-  current.hear(heard.span.first, heard.signal)
-  if heard.signal is :lot(number, changes) {
-    if current.number is some(previous) and number <= previous { fail Problem.lot_out_of_order }
-    lots.push(Lot(heard.span.first, number, current.description.changed_by(changes)))
+fn Auction.apply(edit self, entry: Entry, outlook: Outlook) {
+  Message { span, signal } = entry.message
+  if entry.lost_before is some(lost) { @miss(lost, kind_of(signal).from, outlook) }
+
+  @current.hear(span.first, signal)
+  if signal is :lot(number, changes) {
+    if @last_lot_heard is some(last) and number <= last { fail Problem.lot_out_of_order }
+    @last_lot_heard = number
+    @move_to(Lot(span.first, number, @current.description.changed_by(changes)))
   }
+}
+
+fn Auction.miss(edit self, lost: Span, resume: Phase, outlook: Outlook) {
+  gap = @current.miss(lost, resume)
+  if gap.may_hold(:lot) and not outlook.rules_out_new_lot(@last_lot_heard, lost) {
+    next = @current.hand_over(lost)
+    @move_to(next)
+  }
+}
+
+fn Auction.move_to(edit self, take next: Lot) { @closed.push(replace(edit @current, next)) }
+
+fn Auction.finish(take self) -> List<Lot> {
+  @current.give_up_on_take()
+  @closed.push(take @current)
+  take @closed
 }

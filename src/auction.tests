@@ -1,4 +1,5 @@
 import ./stock { Balance, Sale }
+import ./description { Description }
 
 const first_lot = "1 lot 7 species=cod grade=A vessel=Tern boxes=10 price=60 step=0.25"
 
@@ -40,6 +41,8 @@ table Contradiction | messages: Str                              | problem: Prob
   below_zero        | "2 start, 3 tick 240, 4 tick"              | :below_zero
   oversold          | "2 start, 3 stop anna, 4 take 11"          | :oversold
   late_void         | "2 start, 3 stop anna, 4 take 1, 5 lot 8, 6 void 3" | :no_such_sale
+  short_gap         | "3 take 1"                                 | :gap_too_short
+  lot_across_gap    | "5 lot 6"                                  | :lot_out_of_order
   same_lot          | "2 lot 7"                                  | :lot_out_of_order
 }
 
@@ -55,4 +58,18 @@ test "a feed that contradicts itself is refused at that line" {
 test "the first message describes a lot in full" {
   input = each("1 start\n", "1 lot 7 species=cod\n")
   expect decode(feed.parse(input)) fails BadLine { problem: :no_first_lot, .. }
+}
+
+test "a gap hides no lot if the next lot's number follows on" {
+  round = "3 start, 4 stop anna, 5 take 4"
+  expect lots_after("{round}, 6 lot 8").map(lot => lot.number) == [7, 8]
+  expect lots_after("{round}, 6 lot 9").map(lot => lot.number) == [7, none, 9]
+  expect lots_after("{round}, 6 lot 9")[2].description == Description {}
+  expect lots_after(round).map(lot => lot.number) == [7, none]
+}
+
+test "a gap hides no lot if a void reaches back across it" {
+  lots = lots_after("2 start, 3 stop anna, 4 take 4, 7 void 3")
+  expect lots.size == 1
+  expect lots[0].stock.balance() == Balance { sold: 0, remaining: 10 }
 }

@@ -25,14 +25,21 @@ pub fn Gap.may_hold(self, kind: Kind) -> Bool {
   fewest_messages(@from, kind.from) + 1 + fewest_messages(kind.to, @to) <= @size
 }
 
+// Whether there's room for both a buyer's stop and its take.
+pub fn Gap.may_hold_whole_sale(self) -> Bool {
+  // If the clock was stopped, the first lost message ends a sale that is already known.
+  rest = if @from == :stopped { Gap { ..self, from: :idle, size: @size - 1 } } else { self }
+  rest.may_hold(:sale)
+}
+
 // Whether these messages, each in its turn, take the clock from one phase to the other.
-spec fn leads(from: Phase, kinds: [Kind], to: Phase) -> Bool {
+pub spec fn leads(from: Phase, kinds: [Kind], to: Phase) -> Bool {
   first = kinds.first() else return from == to
   first.from == from and leads(first.to, kinds[1..], to)
 }
 
 // Whatever was really lost, none of it is ruled out.
-proof fn nothing_is_overlooked(from: Phase, lost: [Kind], to: Phase) {
+pub proof fn nothing_is_overlooked(from: Phase, lost: [Kind], to: Phase) {
   require leads(from, lost, to) and lost.size <= Int.max_value()
   claim Gap { from, to, size: lost.size }.is_possible()
   claim every kind in lost { Gap { from, to, size: lost.size }.may_hold(kind) }

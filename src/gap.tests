@@ -20,4 +20,6 @@ test "a gap may hold just the kinds that some filling of it has" {
   ways = fillings(gap)
   expect gap.is_possible() == (ways.size > 0)
   for kind in Kind.all { expect gap.may_hold(kind) == ways.any(way => way.has(kind)) }
+  expect gap.may_hold_whole_sale()
+    == ways.any(way => way.find(:stop) is some(at) and at < way.size - 1)
 }

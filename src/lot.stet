@@ -1,6 +1,7 @@
 // Follows the clock through the rounds of one lot.
 import ./description { Description }
-import ./message { Number, Signal }
+import ./gap { Gap }
+import ./message { Number, Signal, Span }
 import ./problem { Problem }
 import ./round { Price, Round }
 import ./stock { Balance, Sale, Stock }
@@ -23,7 +24,12 @@ table out_of_turn(phase: Phase) -> Problem {
   :stopped => :expected_take
 }
 
-pub type Happening = opened | passed(Round?) | sold(Sale) | voided(number: Number, sale: Sale?)
+pub type Happening =
+  | opened
+  | passed(Round?)
+  | sold(Sale)
+  | voided(number: Number, sale: Sale?)
+  | lost(Span, Gap)
 
 // What happened at a message, and the count of boxes after it.
 pub data Event { message: Number, what: Happening, balance: Balance? }
@@ -47,6 +53,10 @@ pub fn Lot.new(message: Number, number: Number, description: Description) -> Lot
   var lot = Lot { number, description, stock: Stock(description.boxes) }
   lot.record(message, :opened)
   lot
+}
+
+pub fn Lot.unknown() -> Lot {
+  Lot { number: none, description: Description {}, stock: Stock(none) }
 }
 
 fn Lot.record(edit self, message: Number, what: Happening) {
@@ -115,4 +125,48 @@ pub fn Lot.give_up_on_take(edit self) {
   if @clock is :stopped(sale) {
     @settle(sale) catch _ { panic("a sale with no count can't exceed the lot") }
   }
+}
+
+// Forgets all that the lost messages may have changed. `resume` is the phase that the next message
+// finds the clock in.
+pub fn Lot.miss(edit self, lost: Span, resume: Phase) -> Gap {
+  claim if succeeds {
+    result == Gap { from: (old @clock).phase(), to: resume, size: lost.size() }
+  }
+
+  claim if succeeds and result.may_hold(:void) {
+    every sale in @stock.sales { sale.standing != :stands }
+  }
+
+  // A price outlives a gap only if all that was lost is the buyer's stop.
+  claim if succeeds and @clock is :running(round) { round is none }
+  claim if succeeds and @clock is :stopped(sale) {
+    sale.buyer is none
+      and (sale.round is none or (lost.first == lost.last and old @clock == :running(sale.round)))
+  }
+
+  gap = Gap { from: @clock.phase(), to: resume, size: lost.size() }
+  if not gap.is_possible() { fail Problem.gap_too_short }
+
+  may_have_moved = gap.may_hold(:tick) or gap.may_hold(:start)
+  round: Round? = if @clock is :running(before) and not may_have_moved { before } else { none }
+  @give_up_on_take()
+  if gap.may_hold(:void) { @stock.doubt_sales() }
+  if gap.may_hold_whole_sale() { @stock.add_blind_spot(lost) }
+  @record(lost.first, :lost(lost, gap))
+  @clock = match resume {
+    :idle => :idle
+    :running => :running(round)
+    :stopped => :stopped(Sale { number: lost.last, buyer: none, boxes: none, round })
+  }
+
+  gap
+}
+
+// After `miss`, passes the clock to an unknown lot that the lost messages may have opened.
+pub fn Lot.hand_over(edit self, lost: Span) -> Lot {
+  var next = Lot.unknown()
+  next.clock = replace(edit @clock, :idle)
+  if @stock.blind_spots.last() == lost { next.stock.add_blind_spot(lost) }
+  next
 }

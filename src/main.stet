@@ -3,6 +3,7 @@ import cli
 import io
 import ./auction
 import ./feed
+import ./lot { Lot }
 import ./notes
 import ./problem { BadLine }
 import ./stops
@@ -17,27 +18,47 @@ data Source { file: cli.File? }
 Command is cli.Cli
 Source is cli.Cli { file as "FILE" }
 
+const exit_messages_lost: u8 = 1
 const exit_refused: u8 = 2
 const exit_output_lost: u8 = 3
 
-fn run(command: Command) -> Text {
+data Outcome { output: Text, losses: List<Text> }
+
+fn describe_losses(lots: [Lot]) -> List<Text> {
+  var losses = List<Text>()
+  for lot in lots {
+    for event in lot.events {
+      :lost(span, gap) = event.what else continue
+      loss = if span.size() == 1 { "message {span} was lost" } else { "messages {span} were lost" }
+      losses.push(
+        if gap.may_hold_whole_sale() { "{loss}, so whole sales may be missing" } else { loss }
+      )
+    }
+  }
+
+  losses
+}
+
+fn run(command: Command) -> Outcome {
   source = match command {
     :notes(named) | :stops(named) => named
   }
 
   entries = feed.parse(io.reader_or_stdin(source.file?.path()).read_all())
   lots = auction.decode(entries)
-  match command {
+  output = match command {
     :notes(_) => notes.report(lots)
     :stops(_) => stops.report(lots)
   }
+
+  Outcome { output, losses: describe_losses(lots) }
 }
 
 fn warn(text: Str) { io.print_error("fishclock: {text}") }
 
 fn main() -> u8 {
   command = cli.read<Command>("fishclock") catch e { return cli.report(e) }
-  output = run(command) catch e {
+  outcome = run(command) catch e {
     warn(match e {
       io.Error(error) => "{error}"
       BadLine(bad) => "line {bad.line_number}: {bad.problem.message}"
@@ -47,10 +68,11 @@ fn main() -> u8 {
     return exit_refused
   }
 
-  io.with_stdout(add => add(output)) catch e {
+  io.with_stdout(add => add(outcome.output)) catch e {
     warn("the output is incomplete: {e}")
     return exit_output_lost
   }
 
-  0
+  for loss in outcome.losses { warn(loss) }
+  if outcome.losses.is_empty() { 0 } else { exit_messages_lost }
 }

@@ -53,6 +53,45 @@ test "stops prints the price and the boxes at every stop" with scenarios {
   })
 }
 
+fn morning_without(first: Int, last: Int) -> Text {
+  lines = morning.lines()
+  (lines[..first - 1] + lines[last..]).join("\n") + "\n"
+}
+
+// Each row drops messages from the morning's feed, and gives a line of the notes that follows.
+table Loss        | first: Int | last: Int | line: Str {
+  tick            | 3          | 3         | "4 7 cod A Tern 4 ? ? unresolved: price"
+  tick_total      | 3          | 3         | "Total due: 241.50, not counting 1 unresolved sale"
+  tick_next_round | 3          | 3         | "14 7 cod A Tern 5 56.00 280.00 confirmed"
+  start           | 2          | 2         | "4 7 cod A Tern 4 ? ? unresolved: price"
+  stop            | 4          | 4         | "4 7 cod A Tern 4 57.00 ? unresolved: buyer"
+  stop_heading    | 4          | 4         | "Sale note for an unknown buyer"
+  boxes           | 5          | 5         | "4 7 cod A Tern ? 57.00 ? unresolved: boxes"
+  void            | 11         | 11        | "9 7 cod A Tern 6 56.50 ? unresolved: may be void"
+  lot             | 16         | 16        | "19 ? ? ? ? 6 ? ? unresolved: lot details, price"
+  inherited       | 1          | 1         | "19 8 haddock ? ? 6 ? ? unresolved: lot details, price"
+  whole_round     | 6          | 10        | "14 7 cod A Tern 5 56.00 280.00 confirmed"
+}
+
+test "a sale is unresolved if it depends on a lost message" with scenarios {
+  loss = each(Loss.all)
+  with_tool(() => {
+    ran = run_command("notes", input: morning_without(loss.first, loss.last))
+    expect ran.exit_code == 1
+    expect ran.stdout.lines().map(line => line.words().list().join(" ")).has(loss.line)
+  })
+}
+
+test "lost messages are reported" with scenarios {
+  with_tool(() => {
+    expect run_command("notes", input: morning_without(3, 3)).stderr
+      == "fishclock: message 3 was lost\n"
+    ran = run_command("stops", input: morning_without(6, 10))
+    expect ran.stderr == "fishclock: messages 6-10 were lost, so whole sales may be missing\n"
+    expect ran.stdout.lines()[3].words().list() == ["6", "7", "lost", "6-10", "?", "?"]
+  })
+}
+
 test "bad input prints only the reason" with scenarios {
   with_tool(() => {
     expect run_command("notes x") == refused("\"x\": no such file or folder")

@@ -8,6 +8,14 @@ pub type Number = Int where it >= 1
 // A run of message numbers, which includes both ends.
 pub data Span { first: Number, last: Number } where first <= last
 
+pub fn Span.size(self) -> Number { @last - @first + 1 }
+
+pub Span is Shown {
+  fn text(self) -> Text {
+    if @first == @last { "{@first}" } else { "{@first}-{@last}" }
+  }
+}
+
 pub type Signal =
   | lot(number: Number, changes: Description)
   | start(price: Price?)  // Without a price, the round starts at the lot's.
@@ -25,8 +33,8 @@ pub fn parse(line: Str) -> Message {
   numbering = words.first() else fail Problem.bad_numbering
   span = parse_span(numbering) else fail Problem.bad_numbering
   signal = parse_signal(words[1..])
-  if span.first != span.last and signal is not :tick(_) { fail Problem.bad_numbering }
-  if signal is :tick(count) and count <= span.last - span.first { fail Problem.too_few_ticks }
+  if span.size() > 1 and signal is not :tick(_) { fail Problem.bad_numbering }
+  if signal is :tick(count) and count < span.size() { fail Problem.too_few_ticks }
   Message { span, signal }
 }
 

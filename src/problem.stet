@@ -22,6 +22,7 @@ pub table Problem  | message: Str {
   expected_stop    | "the clock is running, so expected tick or stop"
   expected_take    | "a buyer has stopped the clock, so expected take"
   below_zero       | "the ticks take the price below zero"
+  gap_too_short    | "too few messages were lost for this one to come next"
 }
 
 pub data BadLine { line_number: Int, problem: Problem }

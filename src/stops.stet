@@ -19,6 +19,7 @@ fn row(lot: Lot, event: Event) -> List<Text> {
     :passed(round) => ["no buyer"] + round_cells(round) + ["", ""]
     :sold(sale) => ["sale"] + round_cells(sale.round) + [cell(sale.buyer), cell(sale.boxes)]
     :voided(number, sale) => ["void {number}", "", "", "", "", cell(sale?.buyer), cell(sale?.boxes)]
+    :lost(span, _) => ["lost {span}", "", "", "", "", "", ""]
   }
 
   ["{event.message}", cell(lot.number)]
