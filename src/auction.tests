@@ -1,3 +1,4 @@
+import ./harbor { Action, Harbor, Outage, as_feed }
 import ./stock { Balance, Sale }
 import ./description { Description }
 
@@ -72,4 +73,66 @@ test "a gap hides no lot if a void reaches back across it" {
   lots = lots_after("2 start, 3 stop anna, 4 take 4, 7 void 3")
   expect lots.size == 1
   expect lots[0].stock.balance() == Balance { sold: 0, remaining: 10 }
+}
+
+fn expect_true_sale(truth: Harbor, lot: Lot, sale: Sale) {
+  real = truth.sales.first_where(other => other.number == sale.number) else panic("a made-up sale")
+  expect lot.number is none or lot.number == real.lot
+  expect lot.description.species is none or lot.description.species == real.species
+  expect sale.buyer is none or sale.buyer == real.buyer
+  expect sale.boxes is none or sale.boxes == real.boxes
+  expect sale.round is none or sale.round?.price().units == real.cents
+  expect sale.standing == :maybe_voided or (sale.standing == :voided) == real.is_void
+}
+
+fn expect_no_guess(truth: Harbor, heard: [Text]) {
+  lots = decode(feed.parse(as_feed(heard)))
+  for lot in lots {
+    for sale in lot.stock.sales { expect_true_sale(truth, lot, sale) }
+    for event in lot.events {
+      counted_at: Int = match event.what {
+        :sold(_) => event.message + 1
+        :lost(span, _) => span.last
+        else => event.message
+      }
+
+      if event.balance is none and heard.size < truth.lines.size { continue }
+      expect event.balance?.remaining == truth.remaining_after(counted_at, lot.number)
+    }
+  }
+
+  // A sale is either listed, or within a gap that is flagged.
+  for real in truth.sales {
+    expect lots.any(
+      lot => lot.stock.sales.any(sale => sale.number == real.number)
+        or lot.stock.blind_spots.any(span => span.first <= real.number < span.last)
+    )
+  }
+}
+
+test "whatever is lost, all that is stated is true" (actions: List<Action>, outages: List<Outage>) {
+  truth = Harbor(actions)
+  expect_no_guess(truth, truth.lines)
+  expect_no_guess(truth, truth.lines_heard(outages))
+}
+
+test "that holds for every way to lose messages from a short auction" {
+  sell: Action = :sell(none, [0, 0], 1, 2)
+  truth = Harbor([
+    :sell(1, [2, 0], 0, 3),
+    :void(0),
+    sell,
+    :lot(false, 1, 2, 3, 1),
+    sell,
+    :lot(false, none, none, none, none),
+  ])
+  last = truth.lines.size - 1
+  for lost in 0..(1 << last) {
+    var heard = List<Text>()
+    for index, line in truth.lines {
+      if (lost >> index) % 2 == 0 { heard.push(line) }
+    }
+
+    expect_no_guess(truth, heard)
+  }
 }
