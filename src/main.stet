@@ -2,21 +2,30 @@
 import cli
 import io
 import ./auction
+import ./catch_up { CatchUp }
 import ./feed
 import ./lot { Lot }
+import ./message
 import ./notes
 import ./problem { BadLine }
 import ./stops
 
 // Decodes the feed of a falling-price fish auction clock. Reads standard input if there's no FILE.
 type Command =
-  | notes(Source)  // print each buyer's sale note
-  | stops(Source)  // print the price and the remaining boxes at every stop
+  | notes(Source)   // print each buyer's sale note
+  | stops(Source)   // print the price and the remaining boxes at every stop
+  | catch_up(Join)  // print the messages that a display needs to join in the middle of a lot
 
 data Source { file: cli.File? }
 
+data Join {
+  file: cli.File?,
+  at: message.Number?,  // join just after message N, and not at the end of the feed
+}
+
 Command is cli.Cli
 Source is cli.Cli { file as "FILE" }
+Join is cli.Cli { file as "FILE", at as "--at N" }
 
 const exit_messages_lost: u8 = 1
 const exit_refused: u8 = 2
@@ -39,19 +48,35 @@ fn describe_losses(lots: [Lot]) -> List<Text> {
   losses
 }
 
+fn read_feed(file: cli.File?) -> List<feed.Entry> {
+  feed.parse(io.reader_or_stdin(file?.path()).read_all())
+}
+
+// A feed may begin late, as a catch-up does. That's worth a warning, but it isn't a loss.
+fn read_lots(source: Source) -> List<Lot> {
+  lots = auction.decode(read_feed(source.file))
+  if lots.first()?.events.first() is some(event) and event.what is :opened and event.message > 1 {
+    warn("the feed begins at message {event.message}, so earlier lots aren't shown")
+  }
+
+  lots
+}
+
 fn run(command: Command) -> Outcome {
-  source = match command {
-    :notes(named) | :stops(named) => named
+  match command {
+    :notes(source) => {
+      lots = read_lots(source)
+      Outcome { output: notes.report(lots), losses: describe_losses(lots) }
+    }
+    :stops(source) => {
+      lots = read_lots(source)
+      Outcome { output: stops.report(lots), losses: describe_losses(lots) }
+    }
+    :catch_up(join) => {
+      replay = CatchUp(read_feed(join.file), join.at)
+      Outcome { output: replay.encode(), losses: describe_losses(replay.lots) }
+    }
   }
-
-  entries = feed.parse(io.reader_or_stdin(source.file?.path()).read_all())
-  lots = auction.decode(entries)
-  output = match command {
-    :notes(_) => notes.report(lots)
-    :stops(_) => stops.report(lots)
-  }
-
-  Outcome { output, losses: describe_losses(lots) }
 }
 
 fn warn(text: Str) { io.print_error("fishclock: {text}") }
@@ -62,6 +87,7 @@ fn main() -> u8 {
     warn(match e {
       io.Error(error) => "{error}"
       BadLine(bad) => "line {bad.line_number}: {bad.problem.message}"
+      catch_up.Unavailable(reason) => reason.message
       notes.TooMuchMoney(_) => "a buyer's total is too large to work out"
     })
 

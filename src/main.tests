@@ -92,6 +92,53 @@ test "lost messages are reported" with scenarios {
   })
 }
 
+const joining_at_8 = """
+  1 lot 7 species=cod grade=A vessel=Tern boxes=10 price=60.00 step=0.25
+  2 start
+  3 tick 12
+  4 stop anna
+  5 take 4
+  6 start 58.00
+  7-8 tick 6
+
+  """
+
+const joining_at_17 = """
+  16 lot 8 species=haddock grade=A vessel=Tern boxes=6 price=41.00 step=0.25
+  17 start
+
+  """
+
+test "catch-up describes the lot in full, and merges its ticks" with scenarios {
+  with_tool(() => {
+    expect run_command("catch-up morning --at 8") == CommandResult { stdout: joining_at_8 }
+    expect run_command("catch-up morning --at 17") == CommandResult { stdout: joining_at_17 }
+    expect run_command("catch-up morning") == run_command("catch-up morning --at 20")
+    expect run_command("catch-up morning --at 21") == refused("the feed ends before that message")
+    expect run_command("catch-up", input: "9 tick\n")
+      == refused("no lot has been described by that point in the feed")
+  })
+}
+
+test "catch-up passes on the gaps in its own lot" with scenarios {
+  input = morning_without(3, 3)
+  with_tool(() => {
+    expect run_command("catch-up --at 17", input: input) == CommandResult { stdout: joining_at_17 }
+    expect run_command("catch-up --at 8", input: input) == CommandResult {
+      exit_code: 1,
+      stdout: joining_at_8.replace("3 tick 12\n", ""),
+      stderr: "fishclock: message 3 was lost\n",
+    }
+  })
+}
+
+test "a feed that begins with a catch-up has lost nothing" with scenarios {
+  stderr = "fishclock: the feed begins at message 16, so earlier lots aren't shown\n"
+  with_tool(() => {
+    expect run_command("notes", input: joining_at_17) == CommandResult { stderr }
+  })
+}
+
 test "bad input prints only the reason" with scenarios {
   with_tool(() => {
     expect run_command("notes x") == refused("\"x\": no such file or folder")

@@ -97,3 +97,33 @@ fn parse_name(word: Str) -> Text {
   if word is "" | "?" or word.chars.any(char => char.is_unsafe_to_print()) { fail Problem.bad_name }
   word
 }
+
+// Writes the line that `parse` reads.
+pub fn Message.encode(self) -> Text {
+  words: Text = match @signal {
+    :lot(number, changes) => "lot {number}{encode_changes(changes)}"
+    :start(none) => "start"
+    :start(some(price)) => "start {price}"
+    :tick(1) => "tick"
+    :tick(count) => "tick {count}"
+    :pass => "stop"
+    :stop(buyer) => "stop {buyer}"
+    :sale(boxes) => "take {boxes}"
+    :void(sale) => "void {sale}"
+  }
+
+  "{@span} {words}"
+}
+
+fn encode_changes(changes: Description) -> Text {
+  encode_field("species", changes.species)
+    + encode_field("grade", changes.grade)
+    + encode_field("vessel", changes.vessel)
+    + encode_field("boxes", changes.boxes)
+    + encode_field("price", changes.price)
+    + encode_field("step", changes.step)
+}
+
+fn encode_field<T: Shown>(name: Str, value: T?) -> Text {
+  if value is some(given) { " {name}={given}" } else { "" }
+}

@@ -39,3 +39,19 @@ expect parse("1 lot 1 step=0") fails :bad_step
 expect parse("1 lot 1 colour=red") fails :unknown_field
 expect parse("1 lot 1 cod") fails :unknown_field
 expect parse("1 lot 1 boxes=1 boxes=2") fails :repeated_field
+
+test "a message is written as it was read" {
+  line = each(
+    "1 lot 7 species=cod grade=A vessel=a=b boxes=10 price=92233720368547758.07 step=0.01",
+    "1 lot 8",
+    "2 start",
+    "2 start 0.00",
+    "3 tick",
+    "3-9 tick 12",
+    "4 stop",
+    "4 stop #9",
+    "5 take 4",
+    "6 void 4",
+  )
+  expect parse(line).encode() == line
+}

@@ -1,0 +1,63 @@
+// Catch-up messages for a display that joins in the middle of a lot. They replay the lot in the
+// feed's own words and numbers, so later voids still find their sales, and a gap stays a gap.
+import ./auction
+import ./feed { Entry }
+import ./lot { Lot }
+import ./message { Message, Number, Span }
+
+pub table Unavailable | message: Str {
+  no_lot              | "no lot has been described by that point in the feed"
+  past_the_end        | "the feed ends before that message"
+}
+
+// `lots` holds the replayed lot, and any unknown ones that lost messages may have opened since.
+pub data CatchUp { messages: List<Message>, lots: List<Lot> }
+
+// Brings a display up to message `at`, or else to the end of the feed.
+pub fn CatchUp.new(entries: [Entry], at: Number?) -> CatchUp {
+  heard = if at is some(number) { entries_through(entries, number) } else { entries }
+  lots = auction.decode(heard)
+  opening =
+    heard.find_last_where(entry => entry.message.signal is :lot(_, _)) else fail Unavailable.no_lot
+  current =
+    lots.find_last_where(lot => lot.number is not none) else panic("a lot message opens a lot")
+  lot_number = lots[current].number else panic("it was found by having a number")
+
+  var messages: List<Message> = [
+    Message { ..heard[opening].message, signal: :lot(lot_number, lots[current].description) },
+  ]
+  for entry in heard[opening + 1..] {
+    last = messages.size - 1
+    if merged_ticks(messages[last], entry.message) is some(both) {
+      messages[last] = both
+    } else {
+      messages.push(entry.message)
+    }
+  }
+
+  CatchUp { messages, lots: lots[current..] }
+}
+
+fn entries_through(entries: [Entry], at: Number) -> [Entry] {
+  if entries.last() is some(last) and last.message.span.last < at { fail Unavailable.past_the_end }
+  entries[..entries.partition_point(entry => entry.message.span.last <= at)]
+}
+
+// Returns one message for two ticks in a row, unless their count wouldn't fit.
+fn merged_ticks(earlier: Message, later: Message) -> Message? {
+  // No tick is dropped, and no lost message is covered up.
+  claim if result is some(both) {
+    (earlier.signal, later.signal, both.signal) is (:tick(a), :tick(b), :tick(sum))
+      and sum == a + b
+      and both.span.size() == earlier.span.size() + later.span.size()
+  }
+
+  (:tick(first_count), :tick(second_count)) = (earlier.signal, later.signal) else return none
+  if later.span.first - 1 != earlier.span.last { return none }
+  Message {
+    span: Span { first: earlier.span.first, last: later.span.last },
+    signal: :tick(try first_count.checked_add(second_count)),
+  }
+}
+
+pub fn CatchUp.encode(self) -> Text { @messages.map(message => "{message.encode()}\n").join("") }
