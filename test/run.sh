@@ -28,6 +28,18 @@ cat > feed <<END
 END
 expect_exit 0 "$PROGRAM" notes feed
 expect_text out 'Total due: 228.00'
+cp out expected
+
+# A display that joins after message 4 ends up with the same notes.
+expect_exit 0 "$PROGRAM" catch-up --at 4 feed
+{ cat out; tail -n 2 feed; } > joined
+expect_exit 0 "$PROGRAM" notes < joined
+diff expected out
+
+sed 3d feed > lossy
+expect_exit 1 "$PROGRAM" notes lossy
+expect_text out 'unresolved: price'
+expect_text err 'message 3 was lost'
 
 expect_exit 2 "$PROGRAM" notes missing
 expect_text err 'no such file or folder'
