@@ -2,10 +2,13 @@
 import ./message { Message, Span }
 import ./problem { BadLine, Problem }
 
+const byte_order_mark = "\u{feff}"
+
 pub data Entry { line_number: Int, message: Message, lost_before: Span? }
 
 pub fn parse(input: [u8]) -> List<Entry> {
-  var entries = List<Entry>(), rest = input, line_number = 0
+  var entries = List<Entry>(), line_number = 0
+  var rest = input.strip_prefix(byte_order_mark) else input
   while not rest.is_empty() {
     line_number += 1
 

@@ -17,5 +17,6 @@ test "a message is never applied twice" {
 }
 
 expect parse("").is_empty()
+expect parse("\u{feff}1 start\n") == parse("1 start\n")
 expect parse("1 stop anna\n2 take 1") fails BadLine { line_number: 2, problem: :cut_short }
 expect parse([0xff, '\n']) fails BadLine { line_number: 1, problem: :not_utf8 }
