@@ -52,26 +52,27 @@ fn read_feed(file: cli.File?) -> List<feed.Entry> {
   feed.parse(io.reader_or_stdin(file?.path()).read_all())
 }
 
-// A feed may begin late, as a catch-up does. That's worth a warning, but it isn't a loss.
-fn read_lots(source: Source) -> List<Lot> {
-  lots = auction.decode(read_feed(source.file))
+fn report_on<E>(source: Source, report: fn([Lot]) -> Text fails E) -> Outcome {
+  entries = read_feed(source.file)
+  lots = auction.decode(entries)
+
+  // A feed may begin late, as a catch-up does. That's worth a warning, but it isn't a loss.
   if lots.first()?.events.first() is some(event) and event.what is :opened and event.message > 1 {
     warn("the feed begins at message {event.message}, so earlier lots aren't shown")
   }
 
-  lots
+  var losses = describe_losses(lots)
+  if entries.last() is some(last) and last.message.signal is :stop(_) {
+    losses.push("the feed ends before the take for sale {last.message.span}")
+  }
+
+  Outcome { output: report(lots), losses }
 }
 
 fn run(command: Command) -> Outcome {
   match command {
-    :notes(source) => {
-      lots = read_lots(source)
-      Outcome { output: notes.report(lots), losses: describe_losses(lots) }
-    }
-    :stops(source) => {
-      lots = read_lots(source)
-      Outcome { output: stops.report(lots), losses: describe_losses(lots) }
-    }
+    :notes(source) => report_on(source, notes.report)
+    :stops(source) => report_on(source, stops.report)
     :catch_up(join) => {
       replay = CatchUp(read_feed(join.file), join.at)
       Outcome { output: replay.encode(), losses: describe_losses(replay.lots) }

@@ -92,6 +92,15 @@ test "lost messages are reported" with scenarios {
   })
 }
 
+test "a feed that ends between a stop and its take is incomplete" with scenarios {
+  with_tool(() => {
+    ran = run_command("notes", input: morning_without(20, 20))
+    expect ran.exit_code == 1
+    expect ran.stdout.contains("unresolved: boxes")
+    expect ran.stderr == "fishclock: the feed ends before the take for sale 19\n"
+  })
+}
+
 const joining_at_8 = """
   1 lot 7 species=cod grade=A vessel=Tern boxes=10 price=60.00 step=0.25
   2 start
