@@ -21,3 +21,13 @@ SPEC.md gives no wire format, so README.md defines one. These choices need the o
 5. A lot keeps everything from the lot before it that its message doesn't mention.
 6. A display that joins with the catch-up messages shows, from that lot on, just what it would have
    shown had it listened all along.
+
+## Other rules
+- A repeated or out-of-order message number refuses the feed.
+- A feed may begin at any number with a fully described lot. That gets a warning, and exit code 0.
+- If the feed ends between a buyer's stop and its take, `notes` and `stops` treat the take as lost.
+- The clock may reach 0.00, and a buyer may stop it there.
+- Buyers' names are compared and sorted by their bytes, so `Anna` and `anna` get separate notes.
+- Sales whose buyer was lost go on a last note, for "an unknown buyer".
+- A catch-up reports only the losses since its own lot opened, and leaves out fields that aren't known.
+- `--at` inside a range of merged ticks ends the catch-up before that range.
