@@ -1,4 +1,4 @@
-import ./harbor { Action, Harbor, Outage, as_feed }
+import ./harbor { Action, Changes, Harbor, Outage, TrueLot, as_feed }
 import ./stock { Balance, Sale }
 import ./description { Description }
 
@@ -75,10 +75,20 @@ test "a gap hides no lot if a void reaches back across it" {
   expect lots[0].stock.balance() == Balance { sold: 0, remaining: 10 }
 }
 
+fn expect_true_lot(real: TrueLot, lot: Lot) {
+  Description { species, grade, vessel, boxes, price, step } = lot.description
+  expect lot.number is none or lot.number == real.number
+  expect species is none or species == real.species
+  expect grade is none or grade == real.grade
+  expect vessel is none or vessel == real.vessel
+  expect boxes is none or boxes == real.boxes
+  expect price is none or price?.units == real.price
+  expect step is none or step?.units == real.step
+}
+
 fn expect_true_sale(truth: Harbor, lot: Lot, sale: Sale) {
   real = truth.sales.first_where(other => other.number == sale.number) else panic("a made-up sale")
-  expect lot.number is none or lot.number == real.lot
-  expect lot.description.species is none or lot.description.species == real.species
+  expect_true_lot(real.lot, lot)
   expect sale.buyer is none or sale.buyer == real.buyer
   expect sale.boxes is none or sale.boxes == real.boxes
   expect sale.round is none or sale.round?.price().units == real.cents
@@ -101,8 +111,10 @@ fn expect_no_guess(truth: Harbor, heard: [Text]) {
     }
   }
 
-  // A sale is either listed, or within a gap that is flagged.
+  // A sale is either listed, or within a gap that is flagged, or before a feed that begins late.
+  beginning = lots[0].events[0]
   for real in truth.sales {
+    if beginning.what is :opened and real.number < beginning.message { continue }
     expect lots.any(
       lot => lot.stock.sales.any(sale => sale.number == real.number)
         or lot.stock.blind_spots.any(span => span.first <= real.number < span.last)
@@ -122,9 +134,9 @@ test "that holds for every way to lose messages from a short auction" {
     :sell(1, [2, 0], 0, 3),
     :void(0),
     sell,
-    :lot(false, 1, 2, 3, 1),
+    :lot(false, Changes { species: 1, grade: 0, vessel: 2, boxes: 2, price: 3, step: 1 }),
     sell,
-    :lot(false, none, none, none, none),
+    :lot(false, Changes {}),
   ])
   last = truth.lines.size - 1
   for lost in 0..(1 << last) {

@@ -3,16 +3,38 @@
 
 type Small = Int where 0 <= it <= 3
 
+// Two of these differ only in case, and the order of their bytes isn't the alphabet's.
+const buyers: List<Text> = ["anna", "Bram", "Anna", "Åse"]
+
+pub data Changes {
+  species: Small? = none,
+  grade: Small? = none,
+  vessel: Small? = none,
+  boxes: Small? = none,
+  price: Small? = none,
+  step: Small? = none,
+}
+
 pub type Action =
-  | lot(skip_number: Bool, species: Small?, boxes: Small?, price: Small?, step: Small?)
+  | lot(skip_number: Bool, Changes)
   | sell(start: Small?, ticks: [Small; 2], buyer: Small, boxes: Small)
   | pass(ticks: [Small; 2])
   | void(choice: Small)
 
+// Prices are in cents.
+pub data TrueLot {
+  number: Int = 1,
+  species: Text = "cod",
+  grade: Text = "A",
+  vessel: Text = "Tern",
+  boxes: Int = 5,
+  price: Int = 900,
+  step: Int = 7,
+}
+
 pub data TrueSale {
   number: Int,
-  lot: Int,
-  species: Text,
+  lot: TrueLot,
   buyer: Text,
   boxes: Int,
   cents: Int,
@@ -20,15 +42,11 @@ pub data TrueSale {
 }
 
 pub data Harbor {
-  lines: List<Text> = ["1 lot 1 species=fish0 grade=A vessel=Tern boxes=5 price=9 step=0.07"],
+  lines: List<Text> = ["1 lot 1 species=cod grade=A vessel=Tern boxes=5 price=9 step=0.07"],
   counts: List<(Int, Int)> = [(1, 5)],  // The lot and its remaining boxes after each line.
   sales: List<TrueSale> = [],
-  lot: Int = 1,
-  species: Text = "fish0",
-  boxes: Int = 5,
+  lot: TrueLot = TrueLot {},
   remaining: Int = 5,
-  price: Int = 900,
-  step: Int = 7,
 }
 
 pub fn money(cents: Int) -> Text { "{cents / 100}.{(cents % 100).zero_pad(2)}" }
@@ -37,11 +55,10 @@ pub fn Harbor.new(actions: [Action]) -> Harbor {
   var harbor = Harbor {}
   for action in actions {
     match action {
-      :lot(skip_number, species, boxes, price, step) => {
-        harbor.lot += if skip_number { 2 } else { 1 }
-        harbor.open_lot(species, boxes, price, step)
+      :lot(skip_number, changes) => {
+        harbor.open_lot(harbor.lot.number + if skip_number { 2 } else { 1 }, changes)
       }
-      :sell(start, ticks, buyer, boxes) => harbor.sell(start, ticks, "buyer{buyer}", boxes + 1)
+      :sell(start, ticks, buyer, boxes) => harbor.sell(start, ticks, buyers[buyer], boxes + 1)
       :pass(ticks) => {
         _ = harbor.run_clock(none, ticks)
         harbor.send("stop")
@@ -55,7 +72,7 @@ pub fn Harbor.new(actions: [Action]) -> Harbor {
 
 fn Harbor.send(edit self, words: Str) {
   @lines.push("{@lines.size + 1} {words}")
-  @counts.push((@lot, @remaining))
+  @counts.push((@lot.number, @remaining))
 }
 
 pub fn Harbor.remaining_after(self, message: Int, lot: Int?) -> Int? {
@@ -63,38 +80,49 @@ pub fn Harbor.remaining_after(self, message: Int, lot: Int?) -> Int? {
   remaining
 }
 
-fn Harbor.open_lot(edit self, species: Small?, boxes: Small?, price: Small?, step: Small?) {
-  var words = "lot {@lot}"
-  if species is some(n) {
-    @species = "fish{n}"
-    words += " species={@species}"
+fn Harbor.open_lot(edit self, number: Int, changes: Changes) {
+  @lot.number = number
+  var words = "lot {number}"
+  if changes.species is some(n) {
+    @lot.species = "fish{n}"
+    words += " species={@lot.species}"
   }
 
-  if boxes is some(n) {
-    @boxes = 1 + 4 * n
-    words += " boxes={@boxes}"
+  if changes.grade is some(n) {
+    @lot.grade = "grade{n}"
+    words += " grade={@lot.grade}"
   }
 
-  if price is some(n) {
-    @price = 500 + 101 * n
-    words += " price={money(@price)}"
+  if changes.vessel is some(n) {
+    @lot.vessel = "boat{n}"
+    words += " vessel={@lot.vessel}"
   }
 
-  if step is some(n) {
-    @step = 1 + 10 * n
-    words += " step={money(@step)}"
+  if changes.boxes is some(n) {
+    @lot.boxes = 1 + 4 * n
+    words += " boxes={@lot.boxes}"
   }
 
-  @remaining = @boxes
+  if changes.price is some(n) {
+    @lot.price = 500 + 101 * n
+    words += " price={money(@lot.price)}"
+  }
+
+  if changes.step is some(n) {
+    @lot.step = 1 + 10 * n
+    words += " step={money(@lot.step)}"
+  }
+
+  @remaining = @lot.boxes
   @send(words)
 }
 
 // Returns the price in cents.
 fn Harbor.run_clock(edit self, start: Small?, ticks: [Small]) -> Int {
-  var cents = if start is some(n) { 300 + 33 * n } else { @price }
+  var cents = if start is some(n) { 300 + 33 * n } else { @lot.price }
   @send(if start is none { "start" } else { "start {money(cents)}" })
   for count in ticks {
-    for _ in 0..count { cents -= @step }
+    for _ in 0..count { cents -= @lot.step }
     if count > 0 {
       @send(if count == 1 { "tick" } else { "tick {count}" })
     }
@@ -108,7 +136,7 @@ fn Harbor.sell(edit self, start: Small?, ticks: [Small], buyer: Str, wanted: Int
   if boxes == 0 { return }
   cents = @run_clock(start, ticks)
   @send("stop {buyer}")
-  @sales.push(TrueSale { number: @lines.size, lot: @lot, species: @species, buyer, boxes, cents })
+  @sales.push(TrueSale { number: @lines.size, lot: @lot, buyer, boxes, cents })
   @remaining -= boxes
   @send("take {boxes}")
 }

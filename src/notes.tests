@@ -12,9 +12,8 @@ fn expected_lines(truth: Harbor) -> List<Text> {
     for sale in sales {
       if not sale.is_void { total += sale.boxes * sale.cents }
       ending = if sale.is_void { "- void" } else { "{money(sale.boxes * sale.cents)} confirmed" }
-      lines.push(
-        "{sale.number} {sale.lot} {sale.species} A Tern {sale.boxes} {money(sale.cents)} {ending}"
-      )
+      lot = "{sale.lot.number} {sale.lot.species} {sale.lot.grade} {sale.lot.vessel}"
+      lines.push("{sale.number} {lot} {sale.boxes} {money(sale.cents)} {ending}")
     }
 
     lines.push("Total due: {money(total)}")
