@@ -161,7 +161,13 @@ pub fn Harbor.lines_heard(self, outages: [Outage]) -> List<Text> {
     rest = rest[min(outage.heard + outage.lost, rest.size)..]
   }
 
-  heard + @lines.last_items(1)
+  heard + rest + @lines.last_items(1)
+}
+
+test "only the outages lose lines" {
+  harbor = Harbor([:pass([1, 1])])
+  expect harbor.lines_heard([]) == harbor.lines
+  expect harbor.lines_heard([Outage { heard: 1, lost: 2 }])[1..] == ["4 tick", "5 stop"]
 }
 
 pub fn as_feed(lines: [Text]) -> Text { lines.join("\n") + "\n" }
