@@ -153,21 +153,37 @@ fn Harbor.void(edit self, choice: Int) {
 // Some messages arrive, and then some are lost.
 pub data Outage { heard: Int, lost: Int } where 0 <= heard <= 12 and 1 <= lost <= 5
 
-// The lines that get through. The last always does, since nothing could reveal its loss.
-pub fn Harbor.lines_heard(self, outages: [Outage]) -> List<Text> {
-  var heard = List<Text>(), rest = @lines[..@lines.size - 1]
+pub fn Harbor.numbers(self) -> List<Int> { List.filled_by(@lines.size, index => index + 1) }
+
+// The messages that get through. The last always does, since nothing could reveal its loss.
+pub fn Harbor.numbers_heard(self, outages: [Outage]) -> List<Int> {
+  numbers = @numbers()
+  var heard = List<Int>(), rest = numbers[..numbers.size - 1]
   for outage in outages {
     heard.extend(rest.first_items(outage.heard))
     rest = rest[min(outage.heard + outage.lost, rest.size)..]
   }
 
-  heard + rest + @lines.last_items(1)
+  heard + rest + numbers.last_items(1)
+}
+
+pub fn Harbor.lines_heard(self, outages: [Outage]) -> List<Text> {
+  @numbers_heard(outages).map(number => @lines[number - 1])
 }
 
 test "only the outages lose lines" {
   harbor = Harbor([:pass([1, 1])])
   expect harbor.lines_heard([]) == harbor.lines
   expect harbor.lines_heard([Outage { heard: 1, lost: 2 }])[1..] == ["4 tick", "5 stop"]
+}
+
+pub fn known<T: Shown>(is_known: Bool, value: T) -> Text {
+  if is_known { "{value}" } else { "?" }
+}
+
+// A report's lines, with one space between their words.
+pub fn unpadded(report: Str) -> List<Text> {
+  report.lines().map(line => line.words().list().join(" "))
 }
 
 pub fn as_feed(lines: [Text]) -> Text { lines.join("\n") + "\n" }

@@ -1,6 +1,7 @@
 import ./auction
 import ./feed
-import ./harbor { Action, Harbor, as_feed, money }
+import ./harbor { Action, Harbor, Outage, TrueSale, as_feed, known, money, unpadded }
+import ./witness { Witness, after_one_outage, after_outages, for_every_loss, short_auctions }
 
 fn expected_lines(truth: Harbor) -> List<Text> {
   var lines = List<Text>()
@@ -25,5 +26,86 @@ fn expected_lines(truth: Harbor) -> List<Text> {
 test "the notes for a complete feed match the model auction" (actions: List<Action>) {
   truth = Harbor(actions)
   printed = report(auction.decode(feed.parse(as_feed(truth.lines))))
-  expect printed.lines().map(line => line.words().list().join(" ")) == expected_lines(truth)
+  expect unpadded(printed) == expected_lines(truth)
+}
+
+fn expected_doubts(witness: Witness, sale: Int) -> List<Text> {
+  var doubts = List<Text>()
+  if not witness.knows_whole_lot(sale) { doubts.push("lot details") }
+  if not witness.heard.has(sale) { doubts.push("buyer") }
+  if not witness.heard.has(sale + 1) { doubts.push("boxes") }
+  if not witness.knows_price(sale) { doubts.push("price") }
+  if witness.may_have_missed_void(sale, witness.truth.lines.size) { doubts.push("may be void") }
+  doubts
+}
+
+fn expected_facts(witness: Witness, sale: TrueSale) -> Text {
+  [
+    "{sale.number}",
+    known(witness.knows(" lot ", sale.number), sale.lot.number),
+    known(witness.knows(" species=", sale.number), sale.lot.species),
+    known(witness.knows(" grade=", sale.number), sale.lot.grade),
+    known(witness.knows(" vessel=", sale.number), sale.lot.vessel),
+    known(witness.heard.has(sale.number + 1), sale.boxes),
+    known(witness.knows_price(sale.number), money(sale.cents)),
+  ].join(" ")
+}
+
+fn expected_note(witness: Witness, buyer: Str, sales: [TrueSale]) -> Text {
+  var note = "Sale note for {buyer}\nsale lot species grade vessel boxes price amount status\n"
+  var total = 0, unresolved = 0
+  for sale in sales {
+    note += expected_facts(witness, sale)
+    doubts = expected_doubts(witness, sale.number)
+    if witness.heard_void(sale.number, witness.truth.lines.size) {
+      note += " - void\n"
+    } else if doubts.is_empty() {
+      note += " {money(sale.boxes * sale.cents)} confirmed\n"
+      total += sale.boxes * sale.cents
+    } else {
+      note += " ? unresolved: {doubts.join(", ")}\n"
+      unresolved += 1
+    }
+  }
+
+  note += "Total due: {money(total)}"
+  match unresolved {
+    0 => "{note}\n"
+    1 => "{note}, not counting 1 unresolved sale\n"
+    else => "{note}, not counting {unresolved} unresolved sales\n"
+  }
+}
+
+// The match is exact, so a needless doubt fails it just as a guess does.
+fn expect_exact_notes(witness: Witness) {
+  var expected = List<Text>()
+  named = witness.sales().filter(sale => witness.heard.has(sale.number))
+  for buyer, sales in named.sorted_by(sale => sale.buyer[..]).group_by(sale => sale.buyer) {
+    expected.push(expected_note(witness, buyer, sales))
+  }
+
+  unnamed = witness.sales().filter(sale => not witness.heard.has(sale.number))
+  if not unnamed.is_empty() {
+    expected.push(expected_note(witness, "an unknown buyer", unnamed))
+  }
+
+  printed = report(auction.decode(feed.parse(witness.feed())))
+  expect unpadded(printed) == unpadded(expected.join("\n"))
+}
+
+test "the notes say just what can be known after many losses" (
+  actions: List<Action>,
+  outages: List<Outage>,
+) {
+  expect_exact_notes(after_outages(actions, outages))
+}
+
+test "the notes say just what can be known after one loss" (actions: List<Action>, position: u16) {
+  for lost in 1..=6 {
+    expect_exact_notes(after_one_outage(actions, position, lost))
+  }
+}
+
+test "the notes say just what can be known after any loss from a short auction" {
+  for_every_loss(each(short_auctions), witness => expect_exact_notes(witness))
 }
