@@ -41,11 +41,17 @@ pub data TrueSale {
   is_void: Bool = false,
 }
 
+pub data TrueRound { start: Int = 0, ticks: Int = 0, cents: Int = 0 }
+
+// How things stand after a line.
+pub data State { lot: TrueLot = TrueLot {}, round: TrueRound = TrueRound {}, remaining: Int = 5 }
+
 pub data Harbor {
   lines: List<Text> = ["1 lot 1 species=cod grade=A vessel=Tern boxes=5 price=9 step=0.07"],
-  counts: List<(Int, Int)> = [(1, 5)],  // The lot and its remaining boxes after each line.
+  states: List<State> = [State {}],  // One for each line.
   sales: List<TrueSale> = [],
   lot: TrueLot = TrueLot {},
+  round: TrueRound = TrueRound {},
   remaining: Int = 5,
 }
 
@@ -60,7 +66,7 @@ pub fn Harbor.new(actions: [Action]) -> Harbor {
       }
       :sell(start, ticks, buyer, boxes) => harbor.sell(start, ticks, buyers[buyer], boxes + 1)
       :pass(ticks) => {
-        _ = harbor.run_clock(none, ticks)
+        harbor.run_clock(none, ticks)
         harbor.send("stop")
       }
       :void(choice) => harbor.void(choice)
@@ -72,12 +78,11 @@ pub fn Harbor.new(actions: [Action]) -> Harbor {
 
 fn Harbor.send(edit self, words: Str) {
   @lines.push("{@lines.size + 1} {words}")
-  @counts.push((@lot.number, @remaining))
+  @states.push(State { lot: @lot, round: @round, remaining: @remaining })
 }
 
 pub fn Harbor.remaining_after(self, message: Int, lot: Int?) -> Int? {
-  (_, remaining) = try @counts[..message].last_where(count => count.0 == lot)
-  remaining
+  @states[..message].last_where(state => state.lot.number == lot)?.remaining
 }
 
 fn Harbor.open_lot(edit self, number: Int, changes: Changes) {
@@ -117,26 +122,25 @@ fn Harbor.open_lot(edit self, number: Int, changes: Changes) {
   @send(words)
 }
 
-// Returns the price in cents.
-fn Harbor.run_clock(edit self, start: Small?, ticks: [Small]) -> Int {
-  var cents = if start is some(n) { 300 + 33 * n } else { @lot.price }
+fn Harbor.run_clock(edit self, start: Small?, ticks: [Small]) {
+  cents = if start is some(n) { 300 + 33 * n } else { @lot.price }
+  @round = TrueRound { start: cents, cents }
   @send(if start is none { "start" } else { "start {money(cents)}" })
   for count in ticks {
-    for _ in 0..count { cents -= @lot.step }
+    @round.ticks += count
+    for _ in 0..count { @round.cents -= @lot.step }
     if count > 0 {
       @send(if count == 1 { "tick" } else { "tick {count}" })
     }
   }
-
-  cents
 }
 
 fn Harbor.sell(edit self, start: Small?, ticks: [Small], buyer: Str, wanted: Int) {
   boxes = min(wanted, @remaining)
   if boxes == 0 { return }
-  cents = @run_clock(start, ticks)
+  @run_clock(start, ticks)
   @send("stop {buyer}")
-  @sales.push(TrueSale { number: @lines.size, lot: @lot, buyer, boxes, cents })
+  @sales.push(TrueSale { number: @lines.size, lot: @lot, buyer, boxes, cents: @round.cents })
   @remaining -= boxes
   @send("take {boxes}")
 }

@@ -1,5 +1,7 @@
 // These tests run the real main on a simulated machine.
 import server/scenarios { CommandResult, run_command, start_command }
+import ./harbor { Action, Outage }
+import ./witness { after_outages }
 
 const morning: Str = embed "../examples/morning.feed"
 
@@ -90,6 +92,25 @@ test "lost messages are reported" with scenarios {
     expect ran.stderr == "fishclock: messages 6-10 were lost, so whole sales may be missing\n"
     expect ran.stdout.lines()[3].words().list() == ["6", "7", "lost", "6-10", "?", "?"]
   })
+}
+
+test "each gap gets one warning, which says if it could hide a sale" (
+  actions: List<Action>,
+  outages: List<Outage>,
+) {
+  witness = after_outages(actions, outages)
+  expected = witness.silences.map(silence => {
+    (first, last) = (silence.first, silence.last)
+    loss = if first == last {
+      "message {first} was lost"
+    } else {
+      "messages {first}-{last} were lost"
+    }
+
+    if silence.could_hide_sale() { "{loss}, so whole sales may be missing" } else { loss }
+  })
+
+  expect describe_losses(auction.decode(feed.parse(witness.feed()))) == expected
 }
 
 test "a feed that ends between a stop and its take is incomplete" with scenarios {

@@ -2,16 +2,16 @@
 // It searches the whole feed for each answer, and shares no code with the decoder.
 import ./harbor { Action, Changes, Harbor, Outage, TrueSale }
 
-type Stage = between_rounds | falling | awaiting_take
+pub type Stage = between_rounds | falling | awaiting_take
 
-table Turn | before: Stage   | after: Stage {
-  lot      | :between_rounds | :between_rounds
-  void     | :between_rounds | :between_rounds
-  start    | :between_rounds | :falling
-  tick     | :falling        | :falling
-  no_buyer | :falling        | :between_rounds
-  stop     | :falling        | :awaiting_take
-  boxes    | :awaiting_take  | :between_rounds
+pub table Turn | before: Stage   | after: Stage {
+  lot          | :between_rounds | :between_rounds
+  void         | :between_rounds | :between_rounds
+  start        | :between_rounds | :falling
+  tick         | :falling        | :falling
+  no_buyer     | :falling        | :between_rounds
+  stop         | :falling        | :awaiting_take
+  boxes        | :awaiting_take  | :between_rounds
 }
 
 fn turn_of(line: Str) -> Turn {
@@ -40,6 +40,19 @@ fn Silence.could_be(self, number: Int, turn: Turn) -> Bool {
 fn Silence.could_hold(self, turn: Turn) -> Bool {
   for number in @first..=@last {
     if @could_be(number, turn) { return true }
+  }
+
+  false
+}
+
+// Whether this message could have been a buyer's stop whose take was lost too.
+pub fn Silence.could_hide_sale_at(self, number: Int) -> Bool {
+  @could_be(number, :stop) and @could_be(number + 1, :boxes)
+}
+
+pub fn Silence.could_hide_sale(self) -> Bool {
+  for number in @first..=@last {
+    if @could_hide_sale_at(number) { return true }
   }
 
   false
@@ -74,14 +87,14 @@ pub fn Witness.new(truth: Harbor, heard: [Int]) -> Witness {
 
 pub fn Witness.line(self, number: Int) -> Str { @truth.lines[number - 1] }
 
-fn Witness.turn(self, number: Int) -> Turn { @turns[number - 1] }
+pub fn Witness.turn(self, number: Int) -> Turn { @turns[number - 1] }
 
 pub fn Witness.feed(self) -> Text { @heard.map(number => "{@line(number)}\n").join("") }
 
 fn Witness.lots_heard(self) -> List<Int> { @heard.filter(number => @turn(number) == :lot) }
 
 // The number that a lot or a void message names.
-fn Witness.named_by(self, number: Int) -> Int {
+pub fn Witness.named_by(self, number: Int) -> Int {
   @line(number).words().get(2)?.to_int() else panic("a lot or a void names a number")
 }
 
@@ -129,6 +142,30 @@ pub fn Witness.may_have_missed_void(self, sale: Int, at: Int) -> Bool {
   @silences.any(
     silence => sale < silence.first and silence.last <= end and silence.could_hold(:void)
   )
+}
+
+// Whether the boxes that remain just after message `at` can be counted.
+pub fn Witness.knows_count(self, at: Int) -> Bool {
+  opening = @lots_heard().last_where(number => number <= at) else return false
+  @knows(" boxes=", at)
+    and not @silences.any(silence => opening < silence.last <= at and silence.could_hide_sale())
+    and @sales().all(
+      sale => not (opening < sale.number < at)
+        or @heard_void(sale.number, at)
+        or (@heard.has(sale.number + 1) and not @may_have_missed_void(sale.number, at))
+    )
+}
+
+// Whether the count from before a silence is sure to outlast it.
+pub fn Witness.knows_count_across(self, silence: Silence) -> Bool {
+  at = silence.first - 1
+  opening = @lots_heard().last_where(number => number <= at) else return false
+  has_live_sale =
+    @sales().any(sale => opening < sale.number <= at and not @heard_void(sale.number, at))
+  @knows_count(at)
+    and silence.before != :awaiting_take
+    and not silence.could_hide_sale()
+    and not (has_live_sale and silence.could_hold(:void))
 }
 
 pub fn after_outages(actions: [Action], outages: [Outage]) -> Witness {
