@@ -1,6 +1,6 @@
 // These tests run the real main on a simulated machine.
 import server/scenarios { CommandResult, run_command, start_command }
-import ./harbor { Action, Outage }
+import ./harbor { Action, Outage, unpadded }
 import ./witness { after_outages }
 
 const morning: Str = embed "../examples/morning.feed"
@@ -80,7 +80,33 @@ test "a sale is unresolved if it depends on a lost message" with scenarios {
   with_tool(() => {
     ran = run_command("notes", input: morning_without(loss.first, loss.last))
     expect ran.exit_code == 1
-    expect ran.stdout.lines().map(line => line.words().list().join(" ")).has(loss.line)
+    expect unpadded(ran.stdout).has(loss.line)
+  })
+}
+
+// Runs `notes` on the morning's first lot, and then these messages, which have commas between them.
+fn notes_after(messages: Str) -> CommandResult {
+  run_command("notes", input: "{morning.lines()[0]}\n{messages.replace(", ", "\n")}\n")
+}
+
+test "a void that was heard stays a void after a loss" with scenarios {
+  with_tool(() => {
+    ran = notes_after("2 start, 3 stop anna, 4 take 2, 5 void 3, 7 lot 8")
+    expect unpadded(ran.stdout)[2..] == ["3 7 cod A Tern 2 60.00 - void", "Total due: 0.00"]
+  })
+}
+
+test "a sale stays confirmed after a gap that is too short to hold its void" with scenarios {
+  with_tool(() => {
+    ran = notes_after("2 start, 3 stop anna, 4 take 2, 5 start, 6 tick, 9 tick, 10 stop, 11 lot 8")
+    expect unpadded(ran.stdout)[2..]
+      == ["3 7 cod A Tern 2 60.00 120.00 confirmed", "Total due: 120.00"]
+  })
+}
+
+test "a void can't name a gap that is too short to hold a sale" with scenarios {
+  with_tool(() => {
+    expect notes_after("3 void 2") == refused("line 2: the void names no buyer's stop in this lot")
   })
 }
 
