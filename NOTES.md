@@ -23,6 +23,8 @@ SPEC.md gives no wire format, so README.md defines one. These choices need the o
    shown had it listened all along.
 
 ## Other rules
+- A void may name a sale that was lost whole, but only by a number at which the gap has room for a
+  buyer's stop and its take. Any other number refuses the feed.
 - A repeated or out-of-order message number refuses the feed.
 - A feed may begin at any number with a fully described lot. That gets a warning, and exit code 0.
 - If the feed ends between a buyer's stop and its take, `notes` and `stops` treat the take as lost.

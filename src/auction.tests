@@ -1,6 +1,7 @@
 import ./harbor { Action, Changes, Harbor, Outage, TrueLot, as_feed }
 import ./stock { Balance, Sale }
 import ./description { Description }
+import ./witness { Witness, after_outages, for_every_loss, short_auctions }
 
 const first_lot = "1 lot 7 species=cod grade=A vessel=Tern boxes=10 price=60 step=0.25"
 
@@ -42,6 +43,8 @@ table Contradiction | messages: Str                              | problem: Prob
   below_zero        | "2 start, 3 tick 240, 4 tick"              | :below_zero
   oversold          | "2 start, 3 stop anna, 4 take 11"          | :oversold
   late_void         | "2 start, 3 stop anna, 4 take 1, 5 lot 8, 6 void 3" | :no_such_sale
+  void_of_start     | "5 void 2"                                 | :no_such_sale
+  void_of_take      | "5 void 4"                                 | :no_such_sale
   short_gap         | "3 take 1"                                 | :gap_too_short
   lot_across_gap    | "5 lot 6"                                  | :lot_out_of_order
   same_lot          | "2 lot 7"                                  | :lot_out_of_order
@@ -117,7 +120,7 @@ fn expect_no_guess(truth: Harbor, heard: [Text]) {
     if beginning.what is :opened and real.number < beginning.message { continue }
     expect lots.any(
       lot => lot.stock.sales.any(sale => sale.number == real.number)
-        or lot.stock.blind_spots.any(span => span.first <= real.number < span.last)
+        or lot.stock.blind_spots.any(span => span.first <= real.number <= span.last)
     )
   }
 }
@@ -147,4 +150,35 @@ test "that holds for every way to lose messages from a short auction" {
 
     expect_no_guess(truth, heard)
   }
+}
+
+// Follows what was heard with a void, of each message number in turn.
+fn expect_just_possible_voids(witness: Witness) {
+  last = witness.heard.last() else return
+  if witness.turn(last).after != :between_rounds { return }
+  opening = witness.lots_heard().last() else 0
+  states = witness.truth.states
+  for named in 1..=last {
+    input = "{witness.feed()}{last + 1} void {named}\n"
+    is_sale = witness.sales().any(sale => sale.number == named)
+      or witness.silences.any(silence => silence.could_hide_sale_at(named))
+    if witness.heard_void(named, last) { continue }
+    if not is_sale or named < opening {
+      expect decode(feed.parse(input)) fails BadLine { .. }
+    } else if states[named - 1].lot == states[last - 1].lot {
+      // Had a lot really been lost since, the void would deny that, and other lines might not fit.
+      expect decode(feed.parse(input)) succeeds
+    }
+  }
+}
+
+test "a void is accepted just if its sale can have happened" (
+  actions: List<Action>,
+  outages: List<Outage>,
+) {
+  expect_just_possible_voids(after_outages(actions, outages))
+}
+
+test "that holds for a void after any loss from a short auction" {
+  for_every_loss(each(short_auctions), witness => expect_just_possible_voids(witness))
 }

@@ -1,5 +1,6 @@
 // What a run of lost messages may have held. Messages come in a fixed order, so a short gap has
 // room for only a few kinds: one message lost between two ticks can only have been a tick.
+import ./message { Span }
 import ./turns { Kind, Phase }
 
 // `from` and `to` are the clock's phases just before and just after the lost messages.
@@ -30,6 +31,18 @@ pub fn Gap.may_hold_whole_sale(self) -> Bool {
   // If the clock was stopped, the first lost message ends a sale that is already known.
   rest = if @from == :stopped { Gap { ..self, from: :idle, size: @size - 1 } } else { self }
   rest.may_hold(:sale)
+}
+
+// The numbers that such a sale can have. Its stop needs a running clock before it, and after it
+// come its take and the way to `to`.
+pub fn Gap.blind_spot(self, lost: Span) -> Span? {
+  require lost.size() == @size
+
+  if not @may_hold_whole_sale() { return none }
+  Span {
+    first: lost.first + fewest_messages(@from, :running),
+    last: lost.last - 1 - fewest_messages(:idle, @to),
+  }
 }
 
 // Whether these messages, each in its turn, take the clock from one phase to the other.

@@ -152,7 +152,7 @@ pub fn Lot.miss(edit self, lost: Span, resume: Phase) -> Gap {
   round: Round? = if @clock is :running(before) and not may_have_moved { before } else { none }
   @give_up_on_take()
   if gap.may_hold(:void) { @stock.doubt_sales() }
-  if gap.may_hold_whole_sale() { @stock.add_blind_spot(lost) }
+  if gap.blind_spot(lost) is some(spot) { @stock.add_blind_spot(spot) }
   @record(lost.first, :lost(lost, gap))
   @clock = match resume {
     :idle => :idle
@@ -167,6 +167,9 @@ pub fn Lot.miss(edit self, lost: Span, resume: Phase) -> Gap {
 pub fn Lot.hand_over(edit self, lost: Span) -> Lot {
   var next = Lot.unknown()
   next.clock = replace(edit @clock, :idle)
-  if @stock.blind_spots.last() == lost { next.stock.add_blind_spot(lost) }
+  if @stock.blind_spots.last() is some(spot) and spot.first >= lost.first {
+    next.stock.add_blind_spot(spot)
+  }
+
   next
 }

@@ -33,7 +33,8 @@ pub type Stock {
   pub readonly total: Boxes?,
   pub readonly sales: List<Sale> = [],  // In order of their numbers.
   pub readonly sold: Count = 0,
-  // Runs of lost messages that may have held whole sales, in order.
+  // Runs of lost messages that may each have been the stop of a sale that was never heard, in
+  // order.
   pub readonly blind_spots: List<Span> = [],
   uncounted_sales: Count = 0,
   // No sale before this index still stands, so a lot with many gaps needn't visit those again.
@@ -117,11 +118,11 @@ fn Stock.is_in_blind_spot(self, number: Number) -> Bool {
   @blind_spots.get(index) is some(span) and span.first <= number
 }
 
-// Records that these lost messages may have held whole sales.
-pub fn Stock.add_blind_spot(edit self, lost: Span) {
-  require if @blind_spots.last() is some(previous) { previous.last < lost.first }
+// Records that sales with these numbers may have been lost whole.
+pub fn Stock.add_blind_spot(edit self, spot: Span) {
+  require if @blind_spots.last() is some(previous) { previous.last < spot.first }
 
-  @blind_spots.push(lost)
+  @blind_spots.push(spot)
 }
 
 // Records that a lost message may have voided any sale so far.

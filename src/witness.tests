@@ -91,7 +91,7 @@ pub fn Witness.turn(self, number: Int) -> Turn { @turns[number - 1] }
 
 pub fn Witness.feed(self) -> Text { @heard.map(number => "{@line(number)}\n").join("") }
 
-fn Witness.lots_heard(self) -> List<Int> { @heard.filter(number => @turn(number) == :lot) }
+pub fn Witness.lots_heard(self) -> List<Int> { @heard.filter(number => @turn(number) == :lot) }
 
 // The number that a lot or a void message names.
 pub fn Witness.named_by(self, number: Int) -> Int {
