@@ -45,6 +45,7 @@ table Contradiction | messages: Str                              | problem: Prob
   late_void         | "2 start, 3 stop anna, 4 take 1, 5 lot 8, 6 void 3" | :no_such_sale
   void_of_start     | "5 void 2"                                 | :no_such_sale
   void_of_take      | "5 void 4"                                 | :no_such_sale
+  lost_sale_twice   | "5 void 3, 6 void 3"                       | :voided_twice
   short_gap         | "3 take 1"                                 | :gap_too_short
   lot_across_gap    | "5 lot 6"                                  | :lot_out_of_order
   same_lot          | "2 lot 7"                                  | :lot_out_of_order
@@ -162,8 +163,7 @@ fn expect_just_possible_voids(witness: Witness) {
     input = "{witness.feed()}{last + 1} void {named}\n"
     is_sale = witness.sales().any(sale => sale.number == named)
       or witness.silences.any(silence => silence.could_hide_sale_at(named))
-    if witness.heard_void(named, last) { continue }
-    if not is_sale or named < opening {
+    if not is_sale or named < opening or witness.heard_void(named, last) {
       expect decode(feed.parse(input)) fails BadLine { .. }
     } else if states[named - 1].lot == states[last - 1].lot {
       // Had a lot really been lost since, the void would deny that, and other lines might not fit.

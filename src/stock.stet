@@ -36,6 +36,7 @@ pub type Stock {
   // Runs of lost messages that may each have been the stop of a sale that was never heard, in
   // order.
   pub readonly blind_spots: List<Span> = [],
+  pub readonly voided_unheard: Set<Number> = Set(),  // The numbers in those that a void has named.
   uncounted_sales: Count = 0,
   // No sale before this index still stands, so a lot with many gaps needn't visit those again.
   first_standing: Size = 0,
@@ -84,7 +85,10 @@ pub fn Stock.sell(edit self, sale: Sale) {
 // Returns the sale, or none if it was made among lost messages.
 pub fn Stock.void(edit self, number: Number) -> Sale? {
   claim @total == old @total and @sales.size == (old @sales).size
-  claim if fails or result is none { identical(self, old self) }
+  claim if fails { identical(self, old self) }
+  claim if succeeds and result is none {
+    identical(self, Stock { ..old self, voided_unheard: @voided_unheard })
+  }
 
   // Just the named sale is voided, only once, and just its boxes come back.
   claim if succeeds and result is some(sale) {
@@ -101,8 +105,10 @@ pub fn Stock.void(edit self, number: Number) -> Sale? {
 
   index = @sales.partition_point(sale => sale.number < number)
   if index == @sales.size or @sales[index].number != number {
-    if @is_in_blind_spot(number) { return none }
-    fail Problem.no_such_sale
+    if not @is_in_blind_spot(number) { fail Problem.no_such_sale }
+    if @voided_unheard.has(number) { fail Problem.voided_twice }
+    @voided_unheard.add(number)
+    return none
   }
 
   sale = @sales[index]
