@@ -24,6 +24,8 @@ pub fn Sale.certain_boxes(self) -> Count {
 
 // Whether this sale leaves it open how many boxes remain.
 fn Sale.is_uncounted(self) -> Bool {
+  claim result != (@standing == :voided or (@standing == :stands and @boxes is not none))
+
   @standing == :maybe_voided or (@standing == :stands and @boxes is none)
 }
 
@@ -31,7 +33,7 @@ pub data Balance { sold: Count, remaining: Count }
 
 pub type Stock {
   pub readonly total: Boxes?,
-  pub readonly sales: List<Sale> = [],  // In order of their numbers.
+  pub readonly sales: List<Sale> = [],
   pub readonly sold: Count = 0,
   // Runs of lost messages that may each have been the stop of a sale that was never heard, in
   // order.
@@ -41,6 +43,13 @@ pub type Stock {
   // No sale before this index still stands, so a lot with many gaps needn't visit those again.
   first_standing: Size = 0,
 }
+  // No two sales share a number, and the searches in `void` can rely on the order.
+  claim every j in 0..@sales.size {
+    every i in 0..j { @sales[i].number < @sales[j].number }
+  }
+  claim every j in 0..@blind_spots.size {
+    every i in 0..j { @blind_spots[i].last < @blind_spots[j].first }
+  }
   claim @sold == @sales.sum(sale => sale.certain_boxes())
   // No box is sold twice.
   claim if @total is some(total) { @sold <= total }
@@ -50,6 +59,7 @@ pub type Stock {
 
 pub fn Stock.new(total: Boxes?) -> Stock {
   claim result.total == total and result.sales.is_empty()
+  claim result.blind_spots.is_empty() and result.voided_unheard.is_empty()
 
   Stock { total }
 }
@@ -71,9 +81,10 @@ pub fn Stock.balance(self) -> Balance? {
 
 pub fn Stock.sell(edit self, sale: Sale) {
   require if @sales.last() is some(last) { last.number < sale.number }
-  claim if @total is some(total) { fails == (old @sold + sale.certain_boxes() > total) }
+  claim fails == (old @sold + sale.certain_boxes() > (@total else Int.max_value()))
   claim if fails { identical(self, old self) } else { @sales == old @sales + [sale] }
-  claim @total == old @total
+  claim @total == old @total and @blind_spots == old @blind_spots
+  claim identical(@voided_unheard, old @voided_unheard)
 
   sold = @sold.checked_add(sale.certain_boxes()) else fail Problem.oversold
   if @total is some(total) and sold > total { fail Problem.oversold }
@@ -82,10 +93,31 @@ pub fn Stock.sell(edit self, sale: Sale) {
   @sales.push(sale)
 }
 
+// Whether a sale with this number was heard or may have been lost, and no void has named it yet.
+pub spec fn can_void(stock: Stock, number: Int) -> Bool {
+  if any sale in stock.sales { sale.number == number } {
+    every sale in stock.sales { sale.number != number or sale.standing != :voided }
+  } else {
+    (any spot in stock.blind_spots { spot.first <= number <= spot.last })
+      and not stock.voided_unheard.has(number)
+  }
+}
+
 // Returns the sale, or none if it was made among lost messages.
 pub fn Stock.void(edit self, number: Number) -> Sale? {
   claim @total == old @total and @sales.size == (old @sales).size
+  claim @blind_spots == old @blind_spots
+  claim succeeds == can_void(old self, number)
+  claim if succeeds { not can_void(self, number) }
+  claim if succeeds {
+    (result is none) == every sale in old @sales { sale.number != number }
+  }
+
   claim if fails { identical(self, old self) }
+  claim every other: Number {
+    other == number or @voided_unheard.has(other) == (old @voided_unheard).has(other)
+  }
+
   claim if succeeds and result is none {
     identical(self, Stock { ..old self, voided_unheard: @voided_unheard })
   }
@@ -120,6 +152,8 @@ pub fn Stock.void(edit self, number: Number) -> Sale? {
 }
 
 fn Stock.is_in_blind_spot(self, number: Number) -> Bool {
+  claim result == any spot in @blind_spots { spot.first <= number <= spot.last }
+
   index = @blind_spots.partition_point(span => span.last < number)
   @blind_spots.get(index) is some(span) and span.first <= number
 }
@@ -127,14 +161,23 @@ fn Stock.is_in_blind_spot(self, number: Number) -> Bool {
 // Records that sales with these numbers may have been lost whole.
 pub fn Stock.add_blind_spot(edit self, spot: Span) {
   require if @blind_spots.last() is some(previous) { previous.last < spot.first }
+  claim identical(self, Stock { ..old self, blind_spots: @blind_spots })
+  claim @blind_spots == old @blind_spots + [spot]
 
   @blind_spots.push(spot)
+}
+
+// A void that was heard stays a void, and all else that's known about a sale stays known.
+pub spec fn doubted(sale: Sale) -> Sale {
+  if sale.standing == :voided { sale } else { Sale { ..sale, standing: :maybe_voided } }
 }
 
 // Records that a lost message may have voided any sale so far.
 pub fn Stock.doubt_sales(edit self) {
   claim every sale in @sales { sale.standing != :stands }
   claim @total == old @total and @sales.size == (old @sales).size
+  claim every i, sale in old @sales { @sales[i] == doubted(sale) }
+  claim @blind_spots == old @blind_spots and identical(@voided_unheard, old @voided_unheard)
 
   while @first_standing < @sales.size {
     edit sale = @sales[@first_standing]
