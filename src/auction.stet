@@ -1,6 +1,8 @@
 // Decodes a whole feed into lots.
+import ./description { Description }
 import ./feed { Entry }
-import ./lot { Lot }
+import ./gap { Gap }
+import ./lot { Lot, has_no_sales }
 import ./message { Message, Number, Span }
 import ./problem { BadLine, Problem }
 import ./turns { Phase, kind_of }
@@ -58,7 +60,33 @@ fn opening_lot(first: Message) -> Lot? {
   if description.is_complete() { Lot(first.span.first, number, description) } else { none }
 }
 
+// Whether a lot can have been opened among the lost messages.
+spec fn may_hide_lot(auction: Auction, lost: Span, resume: Phase, outlook: Outlook) -> Bool {
+  Gap { from: auction.current.clock.phase(), to: resume, size: lost.size() }.may_hold(:lot)
+    and not outlook.rules_out_new_lot(auction.last_lot_heard, lost)
+}
+
 fn Auction.apply(edit self, entry: Entry, outlook: Outlook) {
+  spec may_be_new = entry.lost_before is some(lost)
+    and may_hide_lot(old self, lost, kind_of(entry.message.signal).from, outlook)
+  spec inherited = if may_be_new { Description {} } else { old @current.description }
+
+  // A lot inherits all that's known of the one before it, and nothing if that one may be lost.
+  claim if succeeds and entry.message.signal is :lot(number, changes) {
+    @current.number == number
+      and @current.description == inherited.changed_by(changes)
+      and has_no_sales(@current)
+  }
+
+  claim if succeeds and entry.message.signal is not :lot(_, _) {
+    @current.description == inherited
+      and @current.number == if may_be_new { none } else { old @current.number }
+  }
+
+  // No later message changes a lot that has closed.
+  claim @closed.size >= (old @closed).size
+    and every i, lot in old @closed { identical(@closed[i], lot) }
+
   Message { span, signal } = entry.message
   if entry.lost_before is some(lost) { @miss(lost, kind_of(signal).from, outlook) }
 

@@ -6,7 +6,25 @@ const byte_order_mark = "\u{feff}"
 
 pub data Entry { line_number: Int, message: Message, lost_before: Span? }
 
+// Whether the entry comes after message `previous`, and gives just the numbers between as lost.
+spec fn follows(previous: Int, entry: Entry) -> Bool {
+  if entry.lost_before is some(lost) {
+    lost.first == previous + 1 and lost.last + 1 == entry.message.span.first
+  } else {
+    entry.message.span.first == previous + 1
+  }
+}
+
+// Each number up to the last is either heard once or reported as lost.
+pub spec fn accounts_for_every_number(entries: [Entry]) -> Bool {
+  every i, entry in entries {
+    follows(if i == 0 { 0 } else { entries[i - 1].message.span.last }, entry)
+  }
+}
+
 pub fn parse(input: [u8]) -> List<Entry> {
+  claim if succeeds { accounts_for_every_number(result) }
+
   var entries = List<Entry>(), line_number = 0
   var rest = input.strip_prefix(byte_order_mark) else input
   while not rest.is_empty() {
