@@ -57,6 +57,8 @@ spec fn cents_owed(item: Item) -> Int {
 // Only a confirmed sale has an amount.
 fn Item.amount(self) -> Money? {
   claim if succeeds { (result?.units else 0) == cents_owed(self) }
+  claim if succeeds { (result is not none) == is_certain(self) }
+  claim fails == (cents_owed(self) > Int.max_value())
 
   (:confirmed, some(round), some(boxes)) = (@status(), @sale.round, @sale.boxes) else return none
   cents = round.price().units.checked_mul(boxes) else fail TooMuchMoney {}
@@ -65,6 +67,7 @@ fn Item.amount(self) -> Money? {
 
 fn total_due(items: [Item]) -> Money {
   claim if succeeds { result.units == items.sum(item => cents_owed(item)) }
+  claim fails == (items.sum(item => cents_owed(item)) > Int.max_value())
 
   var total: Money = 0
   for item in items {
@@ -106,16 +109,49 @@ fn note(buyer: Text?, items: [Item]) -> Text {
   text + "\n"
 }
 
-// One note for each buyer, in order of name. Sales whose buyer isn't known come last.
-pub fn report(lots: [Lot]) -> Text {
+spec fn items_in(lot: Lot, sales: [Sale], buyer: Text?) -> [Item] {
+  sales
+    .filter(sale => sale.buyer == buyer)
+    .map(sale => Item { lot: lot.number, description: lot.description, sale })
+}
+
+spec fn bought_by(lots: [Lot], buyer: Text?) -> [Item] {
+  last = lots.last() else return []
+  bought_by(lots[..lots.size - 1], buyer) + items_in(last, last.stock.sales, buyer)
+}
+
+spec fn items_of(by_buyer: Map<Text?, List<Item>>, buyer: Text?) -> [Item] {
+  if by_buyer.get(buyer) is some(items) { items } else { [] }
+}
+
+fn items_by_buyer(lots: [Lot]) -> Map<Text?, List<Item>> {
+  // Each sale goes to its own buyer, once, with its own lot's description.
+  claim every buyer: Text? { items_of(result, buyer) == bought_by(lots, buyer) }
+
   var by_buyer = Map<Text?, List<Item>>()
-  for lot in lots {
-    for sale in lot.stock.sales {
+  for lots_done, lot in lots {
+    invariant every buyer: Text? {
+      items_of(by_buyer, buyer) == bought_by(lots[..lots_done], buyer)
+    }
+
+    for sales_done, sale in lot.stock.sales {
+      invariant every buyer: Text? {
+        items_of(by_buyer, buyer)
+          == bought_by(lots[..lots_done], buyer)
+            + items_in(lot, lot.stock.sales[..sales_done], buyer)
+      }
+
       item = Item { lot: lot.number, description: lot.description, sale }
       by_buyer.get_or_insert(sale.buyer, []).push(item)
     }
   }
 
+  by_buyer
+}
+
+// One note for each buyer, in order of name. Sales whose buyer isn't known come last.
+pub fn report(lots: [Lot]) -> Text {
+  by_buyer = items_by_buyer(lots)
   var buyers = by_buyer.keys()
   buyers.sort_by(buyer => (buyer is none, buyer else ""))
   buyers.map(buyer => note(buyer, by_buyer[buyer])).join("\n")
