@@ -52,6 +52,10 @@ fn merged_ticks(earlier: Message, later: Message) -> Message? {
       and both.span.size() == earlier.span.size() + later.span.size()
   }
 
+  claim if result is some(both) {
+    both.span.first == earlier.span.first and both.span.last == later.span.last
+  }
+
   (:tick(first_count), :tick(second_count)) = (earlier.signal, later.signal) else return none
   if later.span.first - 1 != earlier.span.last { return none }
   Message {

@@ -1,4 +1,5 @@
 import ./harbor { Action, Harbor, Outage, as_feed }
+import ./witness { Witness, for_every_loss, short_auctions }
 
 test "a display that catches up decodes the rest as if it had been there" (
   actions: List<Action>,
@@ -19,4 +20,54 @@ test "a display that catches up decodes the rest as if it had been there" (
     missed = if all_along[current].description.is_complete() { 0 } else { 2 }
     expect joined[missed..] == all_along[current..]
   }
+}
+
+fn from_lot(lots: [Lot], number: Int) -> [Lot] {
+  lots[(lots.find_where(lot => lot.number == number) else panic("a lot is missing"))..]
+}
+
+// Joins after each number in turn, even one that was lost.
+fn expect_same_display(witness: Witness) {
+  first_lot = witness.lots_heard().first() else return
+  entries = feed.parse(witness.feed())
+  all_along = auction.decode(entries)
+  for at in first_lot..=entries[entries.size - 1].message.span.last {
+    replay = CatchUp(entries, at).encode()
+    rest = witness.heard.filter(number => number > at).map(number => "{witness.line(number)}\n")
+    joined = auction.decode(feed.parse(replay + rest.join("")))
+    opening = witness.lots_heard().last_where(number => number <= at) else panic("a lot was heard")
+    lot = witness.named_by(opening)
+    expect from_lot(joined, lot) == from_lot(all_along, lot)
+
+    // A display that has caught up can pass the same messages on to another.
+    expect CatchUp(feed.parse(replay), none).encode() == replay
+  }
+}
+
+test "that holds at every point, after any loss from a short auction" {
+  for_every_loss(each(short_auctions), witness => expect_same_display(witness))
+}
+
+const whole_lot = "1 lot 7 species=cod grade=A vessel=Tern boxes=10 price=60.00 step=0.25\n"
+
+fn replay_of(input: Str, at: Number? = none) -> Text { CatchUp(feed.parse(input), at).encode() }
+
+test "ticks are merged on each side of a gap, and never across it" {
+  expect replay_of("{whole_lot}2 start\n3 tick\n4-5 tick 3\n6 tick\n8 tick\n9 tick 2\n")
+    == "{whole_lot}2 start\n3-6 tick 5\n8-9 tick 3\n"
+}
+
+test "ticks whose sum wouldn't fit stay apart" {
+  input = "{whole_lot}3 tick {Int.max_value()}\n4 tick\n"
+  expect replay_of(input) == input
+}
+
+test "joining inside a range of ticks ends the catch-up before it" {
+  input = "{whole_lot}2 start\n3-5 tick 3\n"
+  expect replay_of(input, each(2..=4)) == "{whole_lot}2 start\n"
+  expect replay_of(input, 5) == input
+}
+
+test "a field that a lost lot may have changed is left out" {
+  expect replay_of("{whole_lot}3 lot 9 grade=B\n") == "3 lot 9 grade=B\n"
 }
