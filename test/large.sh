@@ -49,3 +49,16 @@ with_losses stops
 test "$(grep -c ' lost ' out)" -eq 200000
 with_losses catch-up --at 1000000
 test "$(wc -l < out)" -eq 800001
+
+# One lot of 200,000 sales that were lost whole, each of which is voided at the end.
+awk -v lot="$lot" 'BEGIN {
+  print lot
+  for (i = 0; i < 200000; i++) {
+    print 5 * i + 5, "start"
+    print 5 * i + 6, "stop"
+  }
+  for (i = 0; i < 200000; i++) print 1000002 + i, "void", 5 * i + 3
+}' > many_gaps
+
+with_losses stops
+test "$(grep -c ' void ' out)" -eq 200000

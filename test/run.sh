@@ -44,5 +44,11 @@ expect_text err 'message 3 was lost'
 expect_exit 2 "$PROGRAM" notes missing
 expect_text err 'no such file or folder'
 
+# Output that can't be written outranks a lost message.
+if [ -w /dev/full ]; then
+  expect_exit 3 sh -c '"$PROGRAM" notes lossy > /dev/full'
+  expect_text err 'the output is incomplete'
+fi
+
 expect_exit 0 "$PROGRAM" --help
 expect_text out usage
