@@ -188,6 +188,23 @@ test "catch-up passes on the gaps in its own lot" with scenarios {
   })
 }
 
+test "catch-up reports each gap since its lot opened, even if that may have hidden a lot"
+    with scenarios {
+  input = "{morning.lines()[0]}\n3 start\n4 stop\n6 start\n7 stop anna\n"
+  stderr = "fishclock: message 2 was lost\nfishclock: message 5 was lost\n"
+  with_tool(() => {
+    expect run_command("catch-up", input: input)
+      == CommandResult { exit_code: 1, stdout: input, stderr }
+  })
+}
+
+test "a feed that begins just one message late gets a warning" with scenarios {
+  stderr = "fishclock: the feed begins at message 2, so earlier lots aren't shown\n"
+  with_tool(() => {
+    expect run_command("notes", input: "2{morning.lines()[0][1..]}\n") == CommandResult { stderr }
+  })
+}
+
 test "a feed that begins with a catch-up has lost nothing" with scenarios {
   stderr = "fishclock: the feed begins at message 16, so earlier lots aren't shown\n"
   with_tool(() => {
