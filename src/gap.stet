@@ -74,7 +74,6 @@ pub proof fn no_sale_is_overlooked(gap: Gap, numbers: Span, lost: [Kind], at: In
   claim gap.may_hold_whole_sale()
   claim gap.blind_spot(numbers) is some(spot) and spot.first <= numbers.first + at <= spot.last
 
-  room_around(gap.from, lost, gap.to, at)
   room_around(gap.from, lost, gap.to, at + 1)
 }
 
