@@ -35,8 +35,7 @@ pub type Stock {
   pub readonly total: Boxes?,
   pub readonly sales: List<Sale> = [],
   pub readonly sold: Count = 0,
-  // Runs of lost messages that may each have been the stop of a sale that was never heard, in
-  // order.
+  // The numbers that a sale may have had if it was lost whole.
   pub readonly blind_spots: List<Span> = [],
   pub readonly voided_unheard: Set<Number> = Set(),  // The numbers in those that a void has named.
   uncounted_sales: Count = 0,
@@ -56,6 +55,14 @@ pub type Stock {
   claim @uncounted_sales == @sales.count(sale => sale.is_uncounted())
   claim @first_standing <= @sales.size
   claim every i in 0..@first_standing { @sales[i].standing != :stands }
+  // No sale is ever dropped or rewritten, and a void that was heard stays a void.
+  claim every method {
+    @sales.size >= (old @sales).size and every i, sale in old @sales {
+      @sales[i] == Sale { ..sale, standing: @sales[i].standing }
+        and (sale.standing != :voided or @sales[i].standing == :voided)
+    }
+  }
+  claim every method { @voided_unheard.has_all(old @voided_unheard) }
 
 pub fn Stock.new(total: Boxes?) -> Stock {
   claim result.total == total and result.sales.is_empty()
