@@ -7,6 +7,10 @@ SPEC.md gives no wire format, so README.md defines one. These choices need the o
 - **Can a void reach into an earlier lot?** No. If it could, one lost message would put every
   earlier sale of the day in doubt.
 - **Does a sale depend on a lost message that may have been its void?** Yes, so it's unresolved.
+- **How hard should the decoder work to clear a doubt?** It uses only what README.md lists under
+  "Lost messages". It doesn't reason from prices or boxes, so a lost take stays unknown even if only
+  one box was left. And a sale is unresolved while any field of its lot is unknown, even one that
+  doesn't show on the note, such as the lot's `boxes`. Both make rule 7 narrower than it could be.
 - **Do lot numbers always rise?** They must. That is how lot 8 after lot 7 shows that no description
   was lost between them.
 - **Does the feed mark its end?** No, so messages lost after the last one heard can't be noticed,
@@ -21,10 +25,14 @@ SPEC.md gives no wire format, so README.md defines one. These choices need the o
 5. A lot keeps everything from the lot before it that its message doesn't mention.
 6. A display that joins with the catch-up messages shows, from that lot on, just what it would have
    shown had it listened all along.
+7. A sale that no lost message could have changed stays confirmed, and stays in my total.
+8. A void that was heard stays a void, whatever is lost afterwards.
+9. A void must name a sale that can have happened, or the feed is refused.
 
 ## Other rules
 - A void may name a sale that was lost whole, but only by a number at which the gap has room for a
-  buyer's stop and its take. Any other number refuses the feed.
+  buyer's stop and its take, and only once. Two such voids aren't checked against each other, so
+  they may name neighboring numbers.
 - A repeated or out-of-order message number refuses the feed.
 - A feed may begin at any number with a fully described lot. That gets a warning, and exit code 0.
 - If the feed ends between a buyer's stop and its take, `notes` and `stops` treat the take as lost.

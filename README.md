@@ -66,22 +66,40 @@ could have changed is printed as `?`, or marked unresolved.
 To treat a garbled line as lost, delete it.
 
 ## What's proved and what's tested
+The proofs are about one step at a time: one message, one gap, one total. That the steps add up to
+the right report for a whole feed is only tested.
+
 Proved:
+- In a feed that's accepted, each number up to the last is either heard once or counted as lost.
 - A round's price is its starting price less one step for each tick, and is never below zero. A sale
   records the round that its buyer stopped.
-- Whenever a lot's sold and remaining boxes are worked out, they add up to its total. The sales that
-  certainly stand never exceed it.
-- A void that's accepted gives back just the named sale's boxes, and only once.
+- A lot accepts a start, tick, stop or take exactly when it comes in its turn, the price isn't known
+  to go below zero, and the sales that certainly stand don't exceed the lot's total.
+- Whenever a lot's sold and remaining boxes are worked out, they add up to its total.
+- Between rounds, a lot accepts a void exactly when its sale hasn't been voided, and either was heard
+  or has a number that a gap left room for. It gives back just that sale's boxes, and a void that was
+  heard stays a void.
+- Judging by a gap's length and the order of messages never rules out a kind that was really lost,
+  or the number of a sale that was lost whole. Each kind that it doesn't rule out really fits.
+- A gap marks its lot's standing sales as possibly void if it has room for a void, and otherwise
+  leaves them alone. A round's price outlives a gap exactly when just the buyer's stop was lost.
+- A new lot keeps every field that its message doesn't mention, unless a lot may have been lost just
+  before it, and then it keeps none. Ruling out a lost lot by later messages is only tested.
+- Each decoded sale is gathered once, under its own buyer, with its own lot's description.
 - A note's total is price times boxes over its confirmed sales. A sale is confirmed exactly when
-  everything about it is known, and it's neither void nor marked as possibly void.
-- Applying a lot's changes keeps every field that they don't mention.
-- Judging by a gap's length and the order of messages never rules out a kind that was really lost.
+  everything about it and its lot is known, and it's neither void nor marked as possibly void.
+- Merging two ticks for a catch-up drops no tick and covers up no lost message.
 
 Only tested:
-- Reading the feed, printing the reports, and putting each sale on the right buyer's note.
-- That nothing stated after a loss is a guess. The tests drop messages from a model auction, and
-  compare what's decoded with what really happened.
+- Reading a message, printing the reports and warnings, and the exit codes.
+- That nothing stated after a loss is a guess, and that nothing is doubted beyond what "Lost
+  messages" says. The tests drop messages from a model auction (src/harbor.tests), and a second
+  model (src/witness.tests) works out what can still be known. The notes, the stops and the warnings
+  about gaps must match it word for word. They try generated auctions, and every way to lose
+  messages from four short ones.
 - That a display which catches up at any point decodes the rest as if it had listened all along.
+- That the command doesn't panic on damaged input, and copes with a million messages.
 
-Checked at run time: prices, amounts and totals have to fit in 64 bits as cents, or the feed is
-refused.
+Checked at run time:
+- Prices, amounts and totals have to fit in 64 bits as cents, or the feed is refused.
+- A lot's sales and gaps reach it in the order of their numbers. The proofs about voids rely on that.
