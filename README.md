@@ -82,7 +82,8 @@ Proved:
 - Judging by a gap's length and the order of messages never rules out a kind that was really lost,
   or the number of a sale that was lost whole. Each kind that it doesn't rule out really fits.
 - A gap marks its lot's standing sales as possibly void if it has room for a void, and otherwise
-  leaves them alone. A round's price outlives a gap exactly when just the buyer's stop was lost.
+  leaves them alone. A running clock's price outlives a gap exactly when just the buyer's stop was
+  lost.
 - A new lot keeps every field that its message doesn't mention, unless a lot may have been lost just
   before it, and then it keeps none. Ruling out a lost lot by later messages is only tested.
 - Each decoded sale is gathered once, under its own buyer, with its own lot's description.
