@@ -198,6 +198,16 @@ test "catch-up reports each gap since its lot opened, even if that may have hidd
   })
 }
 
+test "catch-up reports a gap that the display joins in" with scenarios {
+  with_tool(() => {
+    expect run_command("catch-up --at 11", input: morning_without(9, 11)) == CommandResult {
+      exit_code: 1,
+      stdout: joining_at_8,
+      stderr: "fishclock: messages 9-11 were lost, so whole sales may be missing\n",
+    }
+  })
+}
+
 test "a feed that begins just one message late gets a warning" with scenarios {
   stderr = "fishclock: the feed begins at message 2, so earlier lots aren't shown\n"
   with_tool(() => {
