@@ -1,7 +1,7 @@
 // These tests run the real main on a simulated machine.
 import server/scenarios { CommandResult, run_command, start_command }
 import ./harbor { Action, Outage, unpadded }
-import ./witness { after_outages }
+import ./witness { Silence, after_outages }
 
 const morning: Str = embed "../examples/morning.feed"
 
@@ -120,22 +120,23 @@ test "lost messages are reported" with scenarios {
   })
 }
 
+fn warning_for(silence: Silence) -> Text {
+  (first, last) = (silence.first, silence.last)
+  loss = if first == last {
+    "message {first} was lost"
+  } else {
+    "messages {first}-{last} were lost"
+  }
+
+  if silence.could_hide_sale() { "{loss}, so whole sales may be missing" } else { loss }
+}
+
 test "each gap gets one warning, which says if it could hide a sale" (
   actions: List<Action>,
   outages: List<Outage>,
 ) {
   witness = after_outages(actions, outages)
-  expected = witness.silences.map(silence => {
-    (first, last) = (silence.first, silence.last)
-    loss = if first == last {
-      "message {first} was lost"
-    } else {
-      "messages {first}-{last} were lost"
-    }
-
-    if silence.could_hide_sale() { "{loss}, so whole sales may be missing" } else { loss }
-  })
-
+  expected = witness.silences.map(silence => warning_for(silence))
   expect describe_losses(auction.decode(feed.parse(witness.feed()))) == expected
 }
 
@@ -204,6 +205,22 @@ test "catch-up reports a gap that the display joins in" with scenarios {
       exit_code: 1,
       stdout: joining_at_8,
       stderr: "fishclock: messages 9-11 were lost, so whole sales may be missing\n",
+    }
+  })
+}
+
+test "catch-up warns of just the gaps that begin between its lot and the join" (
+  actions: [Action; 6],
+  outages: List<Outage>,
+) with scenarios {
+  witness = after_outages(actions, outages)
+  with_tool(() => {
+    for at in witness.truth.numbers() {
+      opening = witness.lots_heard().last_where(number => number <= at) else continue
+      missed = witness.silences.filter(silence => opening < silence.first <= at)
+      ran = run_command("catch-up --at {at}", input: witness.feed())
+      expect ran.stderr == missed.map(silence => "fishclock: {warning_for(silence)}\n").join("")
+      expect ran.exit_code == if missed.is_empty() { 0 } else { 1 }
     }
   })
 }
