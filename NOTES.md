@@ -40,4 +40,5 @@ SPEC.md gives no wire format, so README.md defines one. These choices need the o
 - Buyers' names are compared and sorted by their bytes, so `Anna` and `anna` get separate notes.
 - Sales whose buyer was lost go on a last note, for "an unknown buyer".
 - A catch-up reports only the losses since its own lot opened, and leaves out fields that aren't known.
+- `--at` inside a gap reports the whole of that gap.
 - `--at` inside a range of merged ticks ends the catch-up before that range.

@@ -2,16 +2,18 @@
 // feed's own words and numbers, so later voids still find their sales, and a gap stays a gap.
 import ./auction
 import ./feed { Entry }
-import ./lot { Lot }
+import ./gap { Gap }
+import ./lot { gaps_in }
 import ./message { Message, Number, Span }
+import ./turns { kind_of }
 
 pub table Unavailable | message: Str {
   no_lot              | "no lot has been described by that point in the feed"
   past_the_end        | "the feed ends before that message"
 }
 
-// `lots` holds the replayed lot, and any unknown ones that lost messages may have opened since.
-pub data CatchUp { messages: List<Message>, lots: List<Lot> }
+// `gaps` holds those that begin after the replayed lot opened, and by the time the display joins.
+pub data CatchUp { messages: List<Message>, gaps: List<(Span, Gap)> }
 
 // Brings a display up to message `at`, or else to the end of the feed.
 pub fn CatchUp.new(entries: [Entry], at: Number?) -> CatchUp {
@@ -35,7 +37,17 @@ pub fn CatchUp.new(entries: [Entry], at: Number?) -> CatchUp {
     }
   }
 
-  CatchUp { messages, lots: lots[current..] }
+  var gaps = gaps_in(lots[current..])
+
+  // If the display joins during a gap, only the entry after the replay reveals that.
+  if entries.get(heard.size) is some(next)
+      and (next.lost_before, at) is (some(lost), some(number))
+      and lost.first <= number {
+    from = kind_of(heard[heard.size - 1].message.signal).to
+    gaps.push((lost, Gap { from, to: kind_of(next.message.signal).from, size: lost.size() }))
+  }
+
+  CatchUp { messages, gaps }
 }
 
 fn entries_through(entries: [Entry], at: Number) -> [Entry] {

@@ -1,4 +1,5 @@
 import ./harbor { Action, Harbor, Outage, as_feed }
+import ./lot { Lot }
 import ./witness { Witness, for_every_loss, short_auctions }
 
 test "a display that catches up decodes the rest as if it had been there" (

@@ -75,6 +75,17 @@ fn Lot.record(edit self, message: Number, what: Happening) {
   @events.push(Event { message, what, balance: @stock.balance() })
 }
 
+pub fn gaps_in(lots: [Lot]) -> List<(Span, Gap)> {
+  var gaps = List<(Span, Gap)>()
+  for lot in lots {
+    for event in lot.events {
+      if event.what is :lost(span, gap) { gaps.push((span, gap)) }
+    }
+  }
+
+  gaps
+}
+
 // Whether the message comes in its turn, and agrees with all that's known about the lot.
 pub spec fn can_follow(lot: Lot, signal: Signal) -> Bool {
   lot.clock.phase() == kind_of(signal).from and match (lot.clock, signal) {

@@ -4,8 +4,9 @@ import io
 import ./auction
 import ./catch_up { CatchUp }
 import ./feed
-import ./lot { Lot }
-import ./message
+import ./gap { Gap }
+import ./lot { Lot, gaps_in }
+import ./message { Span }
 import ./notes
 import ./problem { BadLine }
 import ./stops
@@ -33,19 +34,11 @@ const exit_output_lost: u8 = 3
 
 data Outcome { output: Text, losses: List<Text> }
 
-fn describe_losses(lots: [Lot]) -> List<Text> {
-  var losses = List<Text>()
-  for lot in lots {
-    for event in lot.events {
-      :lost(span, gap) = event.what else continue
-      loss = if span.size() == 1 { "message {span} was lost" } else { "messages {span} were lost" }
-      losses.push(
-        if gap.may_hold_whole_sale() { "{loss}, so whole sales may be missing" } else { loss }
-      )
-    }
-  }
-
-  losses
+fn describe_losses(gaps: [(Span, Gap)]) -> List<Text> {
+  gaps.map(((span, gap)) => {
+    loss = if span.size() == 1 { "message {span} was lost" } else { "messages {span} were lost" }
+    if gap.may_hold_whole_sale() { "{loss}, so whole sales may be missing" } else { loss }
+  })
 }
 
 fn read_feed(file: cli.File?) -> List<feed.Entry> {
@@ -61,7 +54,7 @@ fn report_on<E>(source: Source, report: fn([Lot]) -> Text fails E) -> Outcome {
     warn("the feed begins at message {event.message}, so earlier lots aren't shown")
   }
 
-  var losses = describe_losses(lots)
+  var losses = describe_losses(gaps_in(lots))
   if entries.last() is some(last) and last.message.signal is :stop(_) {
     losses.push("the feed ends before the take for sale {last.message.span}")
   }
@@ -75,7 +68,7 @@ fn run(command: Command) -> Outcome {
     :stops(source) => report_on(source, stops.report)
     :catch_up(join) => {
       replay = CatchUp(read_feed(join.file), join.at)
-      Outcome { output: replay.encode(), losses: describe_losses(replay.lots) }
+      Outcome { output: replay.encode(), losses: describe_losses(replay.gaps) }
     }
   }
 }

@@ -137,7 +137,7 @@ test "each gap gets one warning, which says if it could hide a sale" (
 ) {
   witness = after_outages(actions, outages)
   expected = witness.silences.map(silence => warning_for(silence))
-  expect describe_losses(auction.decode(feed.parse(witness.feed()))) == expected
+  expect describe_losses(gaps_in(auction.decode(feed.parse(witness.feed())))) == expected
 }
 
 test "a feed that ends between a stop and its take is incomplete" with scenarios {
