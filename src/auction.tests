@@ -42,6 +42,8 @@ table Contradiction | messages: Str                              | problem: Prob
   second_stop       | "2 start, 3 stop anna, 4 stop bram"        | :expected_take
   below_zero        | "2 start, 3 tick 240, 4 tick"              | :below_zero
   oversold          | "2 start, 3 stop anna, 4 take 11"          | :oversold
+  after_lost_take   | "2 start, 3 stop anna, 5 start, 6 stop bram, 7 take 10" | :oversold
+  sold_out          | "2 start, 3 stop anna, 4 take 10, 5 start, 6 stop bram" | :oversold
   late_void         | "2 start, 3 stop anna, 4 take 1, 5 lot 8, 6 void 3" | :no_such_sale
   void_of_start     | "5 void 2"                                 | :no_such_sale
   void_of_take      | "5 void 4"                                 | :no_such_sale
