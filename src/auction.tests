@@ -184,3 +184,43 @@ test "a void is accepted just if its sale can have happened" (
 test "that holds for a void after any loss from a short auction" {
   for_every_loss(each(short_auctions), witness => expect_just_possible_voids(witness))
 }
+
+// Follows what was heard with one more sale, of each size in turn.
+fn expect_no_box_sold_twice(witness: Witness) {
+  last = witness.heard.last() else return
+  opening = witness.lots_heard().last() else return
+  if witness.turn(last).after != :between_rounds or not witness.knows(" boxes=", opening) { return }
+
+  // A lost lot could have brought any number of boxes. If there was none, the next lot shows that.
+  lot = witness.truth.states[opening - 1].lot
+  if witness.truth.states[last - 1].lot != lot { return }
+  next_lot = "{last + 4} lot {lot.number + 1}\n"
+
+  standing = witness.sales().filter(
+    sale => sale.number > opening
+      and not witness.heard_void(sale.number, last)
+      and not witness.may_have_missed_void(sale.number, last)
+  )
+  fewest_gone =
+    standing.sum(sale => if witness.heard.has(sale.number + 1) { sale.boxes } else { 1 })
+  for boxes in 1..=lot.boxes + 1 {
+    round = "{last + 1} start\n{last + 2} stop cleo\n{last + 3} take {boxes}\n"
+    entries = feed.parse(witness.feed() + round + next_lot)
+    if fewest_gone + boxes <= lot.boxes {
+      expect decode(entries) succeeds
+    } else {
+      expect decode(entries) fails BadLine { problem: :oversold, .. }
+    }
+  }
+}
+
+test "a sale is accepted just if its boxes may still be there" (
+  actions: List<Action>,
+  outages: List<Outage>,
+) {
+  expect_no_box_sold_twice(after_outages(actions, outages))
+}
+
+test "that holds for a sale after any loss from a short auction" {
+  for_every_loss(each(short_auctions), witness => expect_no_box_sold_twice(witness))
+}
