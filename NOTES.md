@@ -36,6 +36,7 @@ SPEC.md gives no wire format, so README.md defines one. These choices need the o
 - A repeated or out-of-order message number refuses the feed.
 - A feed may begin at any number with a fully described lot. That gets a warning, and exit code 0.
 - If the feed ends between a buyer's stop and its take, `notes` and `stops` treat the take as lost.
+- A sale whose take was lost holds at least one box. A buyer's stop in a sold-out lot refuses the feed.
 - The clock may reach 0.00, and a buyer may stop it there.
 - Buyers' names are compared and sorted by their bytes, so `Anna` and `anna` get separate notes.
 - Sales whose buyer was lost go on a last note, for "an unknown buyer".

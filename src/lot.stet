@@ -91,6 +91,7 @@ pub spec fn can_follow(lot: Lot, signal: Signal) -> Bool {
   lot.clock.phase() == kind_of(signal).from and match (lot.clock, signal) {
     (:running(some(round)), :tick(count)) =>
       round.step.units * (round.ticks + count) <= round.start.units
+    (_, :stop(_)) => lot.stock.sold + 1 <= (lot.description.boxes else Int.max_value())
     (_, :sale(boxes)) => lot.stock.sold + boxes <= (lot.description.boxes else Int.max_value())
     (_, :void(sale)) => can_void(lot.stock, sale)
     else => true
@@ -165,7 +166,10 @@ pub fn Lot.hear(edit self, number: Number, signal: Signal) {
       @clock = :idle
       @record(number, :passed(round))
     }
-    (:running(round), :stop(buyer)) => @clock = :stopped(Sale { number, buyer, boxes: none, round })
+    (:running(round), :stop(buyer)) => {
+      if @stock.is_sold_out() { fail Problem.oversold }
+      @clock = :stopped(Sale { number, buyer, boxes: none, round })
+    }
     (:stopped(sale), :sale(boxes)) => @settle(Sale { ..sale, boxes })
     else => fail out_of_turn(@clock.phase())
   }
@@ -191,7 +195,9 @@ pub fn Lot.give_up_on_take(edit self) {
   claim @stock.sales == sales_begun(old self)
 
   if @clock is :stopped(sale) {
-    @settle(sale) catch _ { panic("a sale with no count can't exceed the lot") }
+    @settle(sale) catch _ {
+      panic("a buyer's stop is accepted only if a box may be left")
+    }
   }
 }
 

@@ -243,7 +243,7 @@ test "bad input prints only the reason" with scenarios {
   with_tool(() => {
     expect run_command("notes x") == refused("\"x\": no such file or folder")
     expect run_command("notes", input: morning.replace("take 5", "take 7"))
-      == refused("line 15: the lot has fewer boxes left than that")
+      == refused("line 15: the lot has too few boxes left for this sale")
     expect run_command("").exit_code == 2
     expect run_command("--help").stdout.contains("usage")
   })

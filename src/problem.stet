@@ -13,7 +13,7 @@ pub table Problem  | message: Str {
   bad_name         | "a name can't be empty, be ?, or hold control characters"
   unknown_field    | "expected species=, grade=, vessel=, boxes=, price= or step="
   repeated_field   | "the lot gives a field twice"
-  oversold         | "the lot has fewer boxes left than that"
+  oversold         | "the lot has too few boxes left for this sale"
   no_such_sale     | "the void names no buyer's stop in this lot"
   voided_twice     | "that sale is already void"
   no_first_lot     | "message 1 must be a lot with species, grade, vessel, boxes, price and step"

@@ -15,11 +15,12 @@ pub data Sale {
   standing: Standing = :stands,
 }
 
-// The boxes that have certainly left the lot with this sale.
+// The boxes that have certainly left the lot with this sale. A lost take was for at least one.
 pub fn Sale.certain_boxes(self) -> Count {
-  claim if @standing == :stands and @boxes is some(boxes) { result == boxes } else { result == 0 }
+  claim if @standing == :stands and @boxes is some(boxes) { result == boxes } else { result <= 1 }
+  claim (result > 0) == (@standing == :stands)
 
-  if @standing == :stands { @boxes else 0 } else { 0 }
+  if @standing == :stands { @boxes else 1 } else { 0 }
 }
 
 // Whether this sale leaves it open how many boxes remain.
@@ -85,6 +86,8 @@ pub fn Stock.balance(self) -> Balance? {
   if @uncounted_sales > 0 or @blind_spots.size > 0 { return none }
   Balance { sold: @sold, remaining: total - @sold }
 }
+
+pub fn Stock.is_sold_out(self) -> Bool { @sold == (@total else Int.max_value()) }
 
 pub fn Stock.sell(edit self, sale: Sale) {
   require if @sales.last() is some(last) { last.number < sale.number }
