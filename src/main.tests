@@ -104,6 +104,15 @@ test "a sale stays confirmed after a gap that is too short to hold its void" wit
   })
 }
 
+test "a sale stays confirmed if all that's unknown is a field that it doesn't use" with scenarios {
+  lot = "3 lot 9 species=ling grade=B vessel=Skua step=1 {each("price=50", "boxes=5")}"
+  with_tool(() => {
+    ran = notes_after("{lot}, 4 start 40, 5 tick, 6 stop anna, 7 take 2")
+    expect unpadded(ran.stdout)[2..]
+      == ["6 9 ling B Skua 2 39.00 78.00 confirmed", "Total due: 78.00"]
+  })
+}
+
 test "a void can't name a gap that is too short to hold a sale" with scenarios {
   with_tool(() => {
     expect notes_after("3 void 2") == refused("line 2: the void names no buyer's stop in this lot")
