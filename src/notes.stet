@@ -25,17 +25,11 @@ fn Item.doubts(self) -> List<Text> {
   doubts
 }
 
+// Whether the sale stands, and all that its line states is known.
 spec fn is_certain(item: Item) -> Bool {
   item.sale is Sale { standing: :stands, buyer: some(_), boxes: some(_), round: some(_), .. }
     and item.lot is not none
-    and item.description is Description {
-      species: some(_),
-      grade: some(_),
-      vessel: some(_),
-      boxes: some(_),
-      price: some(_),
-      step: some(_),
-    }
+    and item.description is Description { species: some(_), grade: some(_), vessel: some(_), .. }
 }
 
 fn Item.status(self) -> Status {

@@ -29,9 +29,12 @@ test "the notes for a complete feed match the model auction" (actions: List<Acti
   expect unpadded(printed) == expected_lines(truth)
 }
 
+// What a note says about a lot, by the words of the message that gives it.
+const lot_details: List<Text> = [" lot ", " species=", " grade=", " vessel="]
+
 fn expected_doubts(witness: Witness, sale: Int) -> List<Text> {
   var doubts = List<Text>()
-  if not witness.knows_whole_lot(sale) { doubts.push("lot details") }
+  if not lot_details.all(detail => witness.knows(detail, sale)) { doubts.push("lot details") }
   if not witness.heard.has(sale) { doubts.push("buyer") }
   if not witness.heard.has(sale + 1) { doubts.push("boxes") }
   if not witness.knows_price(sale) { doubts.push("price") }

@@ -116,8 +116,6 @@ pub fn Witness.knows(self, text: Str, at: Int) -> Bool {
   not @silences.any(silence => told < silence.last <= at and @may_hide_lot(silence))
 }
 
-pub fn Witness.knows_whole_lot(self, at: Int) -> Bool { fields.all(field => @knows(field, at)) }
-
 // The stop itself may be lost, if the take that follows it shows that it was one.
 pub fn Witness.knows_price(self, stop: Int) -> Bool {
   var start = stop - 1
