@@ -9,8 +9,7 @@ SPEC.md gives no wire format, so README.md defines one. These choices need the o
 - **Does a sale depend on a lost message that may have been its void?** Yes, so it's unresolved.
 - **How hard should the decoder work to clear a doubt?** It uses only what README.md lists under
   "Lost messages". It doesn't reason from prices or boxes, so a lost take stays unknown even if only
-  one box was left. And a sale is unresolved while any field of its lot is unknown, even one that
-  doesn't show on the note, such as the lot's `boxes`. Both make rule 7 narrower than it could be.
+  one box was left. That makes rule 7 narrower than it could be.
 - **Do lot numbers always rise?** They must. That is how lot 8 after lot 7 shows that no description
   was lost between them.
 - **Does the feed mark its end?** No, so messages lost after the last one heard can't be noticed,

@@ -88,7 +88,7 @@ Proved:
   before it, and then it keeps none. Ruling out a lost lot by later messages is only tested.
 - Each decoded sale is gathered once, under its own buyer, with its own lot's description.
 - A note's total is price times boxes over its confirmed sales. A sale is confirmed exactly when
-  everything about it and its lot is known, and it's neither void nor marked as possibly void.
+  its buyer and all else on its line are known, and it's neither void nor marked as possibly void.
 - Merging two ticks for a catch-up drops no tick and covers up no lost message.
 
 Only tested:

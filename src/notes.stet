@@ -17,7 +17,11 @@ pub type TooMuchMoney {}
 // Lists what isn't known about a sale.
 fn Item.doubts(self) -> List<Text> {
   var doubts = List<Text>()
-  if @lot is none or not @description.is_complete() { doubts.push("lot details") }
+  Description { species, grade, vessel, .. } = @description
+  if @lot is none or species is none or grade is none or vessel is none {
+    doubts.push("lot details")
+  }
+
   if @sale.buyer is none { doubts.push("buyer") }
   if @sale.boxes is none { doubts.push("boxes") }
   if @sale.round is none { doubts.push("price") }
