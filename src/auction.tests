@@ -48,6 +48,8 @@ table Contradiction | messages: Str                              | problem: Prob
   void_of_start     | "5 void 2"                                 | :no_such_sale
   void_of_take      | "5 void 4"                                 | :no_such_sale
   lost_sale_twice   | "5 void 3, 6 void 3"                       | :voided_twice
+  lost_sales_touch  | "8 void 3, 9 void 4"                       | :no_such_sale
+  lost_sales_near   | "8 void 6, 9 void 4"                       | :no_such_sale
   short_gap         | "3 take 1"                                 | :gap_too_short
   lot_across_gap    | "5 lot 6"                                  | :lot_out_of_order
   same_lot          | "2 lot 7"                                  | :lot_out_of_order
@@ -60,6 +62,10 @@ test "a feed that contradicts itself is refused at that line" {
   _ = lots_after(case.messages) catch e {
     expect e == BadLine { line_number, problem: case.problem }
   }
+}
+
+test "six lost messages have room for two sales, which can both be voided" {
+  expect lots_after(each("8 void 3, 9 void 6", "8 void 6, 9 void 3")) succeeds
 }
 
 test "the first message describes a lot in full" {
