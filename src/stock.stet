@@ -50,6 +50,12 @@ pub type Stock {
   claim every j in 0..@blind_spots.size {
     every i in 0..j { @blind_spots[i].last < @blind_spots[j].first }
   }
+  // The lost sales that voids have named can all have happened, with a take and a start between.
+  claim every earlier: Number, later: Number {
+    if @voided_unheard.has(earlier) and @voided_unheard.has(later) and earlier < later {
+      later - earlier >= 3
+    }
+  }
   claim @sold == @sales.sum(sale => sale.certain_boxes())
   // No box is sold twice.
   claim if @total is some(total) { @sold <= total }
