@@ -30,8 +30,7 @@ SPEC.md gives no wire format, so README.md defines one. These choices need the o
 
 ## Other rules
 - A void may name a sale that was lost whole, but only by a number at which the gap has room for a
-  buyer's stop and its take, and only once. Two such voids aren't checked against each other, so
-  they may name neighboring numbers.
+  buyer's stop and its take, and only once. Two such voids must name numbers at least three apart.
 - A repeated or out-of-order message number refuses the feed.
 - A feed may begin at any number with a fully described lot. That gets a warning, and exit code 0.
 - If the feed ends between a buyer's stop and its take, `notes` and `stops` treat the take as lost.

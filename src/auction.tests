@@ -68,6 +68,10 @@ test "six lost messages have room for two sales, which can both be voided" {
   expect lots_after(each("8 void 3, 9 void 6", "8 void 6, 9 void 3")) succeeds
 }
 
+test "a lost sale can be voided at the largest message number" {
+  expect lots_after("{Int.max_value()} void {Int.max_value() - 2}") succeeds
+}
+
 test "the first message describes a lot in full" {
   input = each("1 start\n", "1 lot 7 species=cod\n")
   expect decode(feed.parse(input)) fails BadLine { problem: :no_first_lot, .. }
@@ -170,7 +174,8 @@ fn expect_just_possible_voids(witness: Witness) {
   for named in 1..=last {
     input = "{witness.feed()}{last + 1} void {named}\n"
     is_sale = witness.sales().any(sale => sale.number == named)
-      or witness.silences.any(silence => silence.could_hide_sale_at(named))
+      or (witness.silences.any(silence => silence.could_hide_sale_at(named))
+        and not witness.rules_out_stop(named))
     if not is_sale or named < opening or witness.heard_void(named, last) {
       expect decode(feed.parse(input)) fails BadLine { .. }
     } else if states[named - 1].lot == states[last - 1].lot {

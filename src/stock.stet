@@ -110,12 +110,14 @@ pub fn Stock.sell(edit self, sale: Sale) {
 }
 
 // Whether a sale with this number was heard or may have been lost, and no void has named it yet.
+// A void of a lost sale shows that the two messages on each side of its stop weren't stops.
 pub spec fn can_void(stock: Stock, number: Int) -> Bool {
   if any sale in stock.sales { sale.number == number } {
     every sale in stock.sales { sale.number != number or sale.standing != :voided }
   } else {
-    (any spot in stock.blind_spots { spot.first <= number <= spot.last })
-      and not stock.voided_unheard.has(number)
+    (any spot in stock.blind_spots { spot.first <= number <= spot.last }) and every named: Number {
+      if stock.voided_unheard.has(named) { (named - number).abs() > 2 }
+    }
   }
 }
 
@@ -155,6 +157,7 @@ pub fn Stock.void(edit self, number: Number) -> Sale? {
   if index == @sales.size or @sales[index].number != number {
     if not @is_in_blind_spot(number) { fail Problem.no_such_sale }
     if @voided_unheard.has(number) { fail Problem.voided_twice }
+    if @is_near_voided_unheard(number) { fail Problem.no_such_sale }
     @voided_unheard.add(number)
     return none
   }
@@ -172,6 +175,15 @@ fn Stock.is_in_blind_spot(self, number: Number) -> Bool {
 
   index = @blind_spots.partition_point(span => span.last < number)
   @blind_spots.get(index) is some(span) and span.first <= number
+}
+
+// A take and a start come between any two buyers' stops.
+fn Stock.is_near_voided_unheard(self, number: Number) -> Bool {
+  claim result == any named: Number { @voided_unheard.has(named) and (named - number).abs() <= 2 }
+
+  [-2, -1, 0, 1, 2].any(
+    offset => Number.of(number + offset) is some(nearby) and @voided_unheard.has(nearby)
+  )
 }
 
 // Records that sales with these numbers may have been lost whole.

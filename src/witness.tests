@@ -134,6 +134,14 @@ pub fn Witness.heard_void(self, sale: Int, at: Int) -> Bool {
   @heard.any(number => number <= at and @turn(number) == :void and @named_by(number) == sale)
 }
 
+// Whether a void that was heard names a stop so near this message that it can't be one too.
+pub fn Witness.rules_out_stop(self, number: Int) -> Bool {
+  stops = @heard.filter(other => @turn(other) == :void).map(void => @named_by(void))
+  stops.any(
+    stop => stop != number and not can_lead(:awaiting_take, (stop - number).abs() - 1, :falling)
+  )
+}
+
 // Whether a message that was lost after the sale, and before the next lot, could have been a void.
 pub fn Witness.may_have_missed_void(self, sale: Int, at: Int) -> Bool {
   end = @lots_heard().first_where(number => sale < number <= at) else at
