@@ -3,6 +3,11 @@ test "blank lines and comments are skipped, and still counted" {
   expect entries.map(entry => entry.line_number) == [3, 4]
 }
 
+test "a comment in Latin-1 is skipped" {
+  latin_1: List<u8> = ['H', 'a', 'v', 0xf8, 'r', 'n']
+  expect parse(concat(["# ", latin_1, "\n1 start\n"])).size == 1
+}
+
 test "gaps are found, even before the first message" {
   entries = parse("3 start\n4-6 tick 3\n7 tick\n9 stop\n")
   expect entries.map(entry => entry.lost_before)
