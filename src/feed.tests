@@ -8,6 +8,11 @@ test "a comment in Latin-1 is skipped" {
   expect parse(concat(["# ", latin_1, "\n1 start\n"])).size == 1
 }
 
+test "a comment counts as a blank line, whatever it holds" (bytes: List<u8>) {
+  comment = bytes.filter(byte => byte != '\n')
+  expect parse(concat(["1 start\n#", comment, "\n2 tick\n"])) == parse("1 start\n\n2 tick\n")
+}
+
 test "gaps are found, even before the first message" {
   entries = parse("3 start\n4-6 tick 3\n7 tick\n9 stop\n")
   expect entries.map(entry => entry.lost_before)
