@@ -43,9 +43,10 @@ pub fn parse(input: [u8]) -> List<Entry> {
 }
 
 fn add_line(edit entries: List<Entry>, line: [u8], line_number: Int) {
-  text = line.trim().utf8() else fail Problem.not_utf8
-  if text.is_empty() or text.starts_with("#") { return }
+  trimmed = line.trim()
+  if trimmed.is_empty() or trimmed.starts_with("#") { return }
 
+  text = trimmed.utf8() else fail Problem.not_utf8
   heard = message.parse(text)
   previous: Int = entries.last()?.message.span.last else 0
   next = heard.span.first
