@@ -267,6 +267,13 @@ test "an amount or a total that doesn't fit is refused" with scenarios {
   })
 }
 
+test "a feed that begins late and is refused prints only the reason" with scenarios {
+  input = joining_at_17.replace("41.00", "90000000000000000") + "18 stop anna\n19 take 6\n"
+  with_tool(() => {
+    expect run_command("notes", input: input) == refused("a buyer's total is too large to work out")
+  })
+}
+
 test "damaged input is decoded or refused, without a panic" (position: u16, new_byte: u8?) {
   var input = copy morning.bytes
   index = Int(position) % input.size
