@@ -63,6 +63,9 @@ fn report_on<E>(source: Source, report: fn([Lot]) -> Text fails E) -> Outcome {
 }
 
 fn run(command: Command) -> Outcome {
+  // Nothing is printed while the feed can still be refused.
+  claim io.print_error never called
+
   match command {
     :notes(source) => report_on(source, notes.report)
     :stops(source) => report_on(source, stops.report)
