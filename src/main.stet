@@ -32,13 +32,19 @@ const exit_messages_lost: u8 = 1
 const exit_refused: u8 = 2
 const exit_output_lost: u8 = 3
 
-data Outcome { output: Text, losses: List<Text> }
+// A feed may begin late, as a catch-up does. That's worth a warning, but it isn't a loss.
+data Outcome { output: Text, losses: List<Text>, late_start: message.Number? = none }
 
 fn describe_losses(gaps: [(Span, Gap)]) -> List<Text> {
   gaps.map(((span, gap)) => {
     loss = if span.size() == 1 { "message {span} was lost" } else { "messages {span} were lost" }
     if gap.may_hold_whole_sale() { "{loss}, so whole sales may be missing" } else { loss }
   })
+}
+
+fn late_start(lots: [Lot]) -> message.Number? {
+  event = try lots.first()?.events.first()
+  if event.what is :opened and event.message > 1 { event.message } else { none }
 }
 
 fn read_feed(file: cli.File?) -> List<feed.Entry> {
@@ -48,22 +54,16 @@ fn read_feed(file: cli.File?) -> List<feed.Entry> {
 fn report_on<E>(source: Source, report: fn([Lot]) -> Text fails E) -> Outcome {
   entries = read_feed(source.file)
   lots = auction.decode(entries)
-
-  // A feed may begin late, as a catch-up does. That's worth a warning, but it isn't a loss.
-  if lots.first()?.events.first() is some(event) and event.what is :opened and event.message > 1 {
-    warn("the feed begins at message {event.message}, so earlier lots aren't shown")
-  }
-
   var losses = describe_losses(gaps_in(lots))
   if entries.last() is some(last) and last.message.signal is :stop(_) {
     losses.push("the feed ends before the take for sale {last.message.span}")
   }
 
-  Outcome { output: report(lots), losses }
+  Outcome { output: report(lots), losses, late_start: late_start(lots) }
 }
 
 fn run(command: Command) -> Outcome {
-  // Nothing is printed while the feed can still be refused.
+  // No warning is printed while the feed can still be refused.
   claim io.print_error never called
 
   match command {
@@ -89,6 +89,10 @@ fn main() -> u8 {
     })
 
     return exit_refused
+  }
+
+  if outcome.late_start is some(number) {
+    warn("the feed begins at message {number}, so earlier lots aren't shown")
   }
 
   io.with_stdout(add => add(outcome.output)) catch e {
