@@ -77,6 +77,12 @@ test "the first message describes a lot in full" {
   expect decode(feed.parse(input)) fails BadLine { problem: :no_first_lot, .. }
 }
 
+test "the first lot can leave out none of its fields" {
+  var words = first_lot.words().list()
+  _ = words.remove(each(3..words.size))
+  expect decode(feed.parse("{words.join(" ")}\n")) fails BadLine { problem: :no_first_lot, .. }
+}
+
 test "a gap hides no lot if the next lot's number follows on" {
   round = "3 start, 4 stop anna, 5 take 4"
   expect lots_after("{round}, 6 lot 8").map(lot => lot.number) == [7, 8]

@@ -258,6 +258,17 @@ test "bad input prints only the reason" with scenarios {
   })
 }
 
+test "a garbled line refuses the feed, wherever it is" with scenarios {
+  var lines = morning.lines()
+  index = each(0..lines.size)
+  lines[index] = "~~~"
+  reason = "expected a message number from 1 up, or a range such as 3-9 before a tick"
+  with_tool(() => {
+    expect run_command("notes", input: lines.join("\n") + "\n")
+      == refused("line {index + 1}: {reason}")
+  })
+}
+
 test "an amount or a total that doesn't fit is refused" with scenarios {
   // Anna buys four boxes and then six, so at the second price only her total is too large.
   price = each("90000000000000000", "10000000000000000")
