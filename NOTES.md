@@ -5,15 +5,30 @@ SPEC.md gives no wire format, so README.md defines one. These choices need the o
 - **Is a price for a box or for a kilo?** For a box. The feed carries no weights.
 - **Is "the next round" in the same lot?** Yes. Boxes left when the next lot opens stay unsold.
 - **Can a void reach into an earlier lot?** No. If it could, one lost message would put every
-  earlier sale of the day in doubt.
+  earlier sale of the day in doubt. Such a void refuses the feed, so no buyer gets a note.
 - **Does a sale depend on a lost message that may have been its void?** Yes, so it's unresolved.
 - **How hard should the decoder work to clear a doubt?** It uses only what README.md lists under
   "Lost messages". It doesn't reason from prices or boxes, so a lost take stays unknown even if only
-  one box was left. That makes rule 7 narrower than it could be.
+  one box was left. Nor does it learn from the void of a lost sale: after `4 take 2`, `8 void 6`
+  shows that 5-7 were a start, a stop and a take, yet the earlier sale "may be void". Both are
+  exceptions to rule 7, and leave a good sale out of a total, with a warning.
+- **Should a contradiction that a gap hides refuse the feed?** Not all do, and these are exceptions
+  to rules 2 and 9. They exit with 1, and finding them would mean searching for what each gap held.
+  - Two buyers take 5 of 10 boxes each, one message is lost, and a third takes 10. One void can't
+    have freed them all, but the third sale is confirmed, and the first two are unresolved.
+  - A void names a lost sale that had no boxes left to buy, or no room for a first lot before it.
+  - After a lost tick, the ticks that were heard go below zero. That sale is unresolved.
 - **Do lot numbers always rise?** They must. That is how lot 8 after lot 7 shows that no description
   was lost between them.
 - **Does the feed mark its end?** No, so messages lost after the last one heard can't be noticed,
-  and a sale whose void was lost there stays confirmed.
+  and a sale whose void was lost there stays confirmed, with exit code 0. A closing message from the
+  clock would cure that. A feed that ends while the clock is running gets no warning either.
+- **Is a late beginning a loss?** No. A feed may begin at any number with a fully described lot, as
+  a catch-up does. That gets a warning and exit code 0, even if earlier lots were really lost.
+- **Should a message that arrives twice be skipped?** No. A repeated or out-of-order number refuses
+  the feed, even if the two lines are the same.
+- **When are two names one buyer?** When their bytes match, which is also how they're sorted. So
+  `Anna` and `anna` get separate notes, and so do Unicode's two ways of writing `Åse`.
 
 ## Rules that must always hold
 1. I pay the round's starting price less one step for each tick, to the cent, and never below zero.
@@ -31,13 +46,11 @@ SPEC.md gives no wire format, so README.md defines one. These choices need the o
 ## Other rules
 - A void may name a sale that was lost whole, but only by a number at which the gap has room for a
   buyer's stop and its take, and only once. Two such voids must name numbers at least three apart.
-- A repeated or out-of-order message number refuses the feed.
-- A feed may begin at any number with a fully described lot. That gets a warning, and exit code 0.
 - If the feed ends between a buyer's stop and its take, `notes` and `stops` treat the take as lost.
 - A sale whose take was lost holds at least one box. A buyer's stop in a sold-out lot refuses the feed.
 - The clock may reach 0.00, and a buyer may stop it there.
-- Buyers' names are compared and sorted by their bytes, so `Anna` and `anna` get separate notes.
 - Sales whose buyer was lost go on a last note, for "an unknown buyer".
 - A catch-up reports only the losses since its own lot opened, and leaves out fields that aren't known.
 - `--at` inside a gap reports the whole of that gap.
 - `--at` inside a range of merged ticks ends the catch-up before that range.
+- A malformed line after `--at` refuses the catch-up, but a contradiction there doesn't.

@@ -63,22 +63,25 @@ could have changed is printed as `?`, or marked unresolved.
 | a void | The lot's earlier sales may be void. |
 | a lot | The lot is unknown, and so is each field until a later lot gives it again. This is ruled out if the next lot's number follows on, or if a void reaches back across the gap. |
 
-To treat a garbled line as lost, delete it.
+To treat a garbled line as lost, delete it. That works only if a message follows it. If you delete
+the last one, nothing shows the loss, and a sale that it voided stays confirmed.
 
 ## What's proved and what's tested
 The proofs are about one step at a time: one message, one gap, one total. That the steps add up to
 the right report for a whole feed is only tested.
 
 Proved:
-- In a feed that's accepted, each number up to the last is either heard once or counted as lost.
+- Each number up to the last message that was read is either heard once or falls in a gap. That
+  every line is read, and every gap is acted on, is only tested.
 - A round's price is its starting price less one step for each tick, and is never below zero. A sale
   records the round that its buyer stopped.
-- A lot accepts a start, tick, stop or take exactly when it comes in its turn, the price isn't known
-  to go below zero, and the sales that certainly stand don't exceed the lot's total.
+- A lot accepts a start, tick, stop or take exactly when it comes in its turn, a known price doesn't
+  go below zero, and the sales that certainly stand don't exceed the lot's total. A sale with no
+  take counts as one box. One that may be void counts as none, so a gap can hide an oversold lot.
 - Whenever a lot's sold and remaining boxes are worked out, they add up to its total.
 - Between rounds, a lot accepts a void exactly when its sale hasn't been voided, and either was heard
-  or has a number that a gap left room for. It gives back just that sale's boxes, and a void that was
-  heard stays a void.
+  or has a number that a gap and the earlier voids left room for. It gives back just that sale's
+  boxes, and a void that was heard stays a void.
 - Judging by a gap's length and the order of messages never rules out a kind that was really lost,
   or the number of a sale that was lost whole. Each kind that it doesn't rule out really fits.
 - A gap marks its lot's standing sales as possibly void if it has room for a void, and otherwise
