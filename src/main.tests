@@ -158,6 +158,41 @@ test "a feed that ends between a stop and its take is incomplete" with scenarios
   })
 }
 
+const sale_to_anna = "2 start, 3 tick 12, 4 stop anna, 5 take 4"
+
+const anna_billed = """
+  Sale note for anna
+  sale  lot  species  grade  vessel  boxes  price  amount  status
+     4    7  cod      A      Tern        4  57.00  228.00  confirmed
+  Total due: 228.00
+
+  """
+
+fn no_end_after(last: Int) -> Text {
+  "fishclock: the feed has no end, so messages after {last} may be missing\n"
+}
+
+test "a feed with no end is billed as it stands, with a warning" with scenarios {
+  with_tool(() => {
+    expect notes_after(sale_to_anna)
+      == CommandResult { stdout: anna_billed, stderr: no_end_after(5) }
+  })
+}
+
+test "a sale is unresolved if its void may have been lost just before the end" with scenarios {
+  stdout = """
+    Sale note for anna
+    sale  lot  species  grade  vessel  boxes  price  amount  status
+       4    7  cod      A      Tern        4  57.00       ?  unresolved: may be void
+    Total due: 0.00, not counting 1 unresolved sale
+
+    """
+  with_tool(() => {
+    expect notes_after("{sale_to_anna}, 7 end")
+      == CommandResult { exit_code: 1, stdout, stderr: "fishclock: message 6 was lost\n" }
+  })
+}
+
 const joining_at_8 = """
   1 lot 7 species=cod grade=A vessel=Tern boxes=10 price=60.00 step=0.25
   2 start
