@@ -57,7 +57,7 @@ pub data Harbor {
 
 pub fn money(cents: Int) -> Text { "{cents / 100}.{(cents % 100).zero_pad(2)}" }
 
-pub fn Harbor.new(actions: [Action]) -> Harbor {
+pub fn Harbor.new(actions: [Action], has_end: Bool = false) -> Harbor {
   var harbor = Harbor {}
   for action in actions {
     match action {
@@ -73,6 +73,7 @@ pub fn Harbor.new(actions: [Action]) -> Harbor {
     }
   }
 
+  if has_end { harbor.send("end") }
   harbor
 }
 

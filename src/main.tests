@@ -1,7 +1,7 @@
 // These tests run the real main on a simulated machine.
 import server/scenarios { CommandResult, run_command, start_command }
-import ./harbor { Action, Outage, unpadded }
-import ./witness { Silence, after_outages }
+import ./harbor { Action, Harbor, Outage, unpadded }
+import ./witness { Silence, Witness, after_outages }
 
 const morning: Str = embed "../examples/morning.feed"
 
@@ -190,6 +190,33 @@ test "a sale is unresolved if its void may have been lost just before the end" w
   with_tool(() => {
     expect notes_after("{sale_to_anna}, 7 end")
       == CommandResult { exit_code: 1, stdout, stderr: "fishclock: message 6 was lost\n" }
+  })
+}
+
+fn expect_warning_unless_whole(witness: Witness, command: Str) {
+  ran = run_command(command, input: witness.feed())
+  expect ran.stderr.is_empty()
+    == (witness.heard.is_empty() or witness.heard == witness.truth.numbers())
+
+  last = witness.heard.last() else return
+  expect ran.stderr.ends_with(no_end_after(last)) == (witness.turn(last) != :end)
+  expect ran.exit_code
+    == if witness.silences.is_empty() and witness.turn(last) != :stop { 0 } else { 1 }
+}
+
+test "a report has no warning just if its feed is empty or whole, wherever that was cut off" (
+  actions: [Action; 4],
+  outages: List<Outage>,
+) with scenarios {
+  truth = Harbor(actions, has_end: true)
+  with_tool(() => {
+    for heard in [truth.numbers(), truth.numbers_heard(outages)] {
+      for count in 0..=heard.size {
+        for command in ["notes", "stops"] {
+          expect_warning_unless_whole(Witness(truth, heard[..count]), command)
+        }
+      }
+    }
   })
 }
 

@@ -112,3 +112,27 @@ test "the notes say just what can be known after one loss" (actions: List<Action
 test "the notes say just what can be known after any loss from a short auction" {
   for_every_loss(each(short_auctions), witness => expect_exact_notes(witness))
 }
+
+// This goes by what really happened, and not by the rules for what a gap can hold.
+fn expect_no_void_billed(witness: Witness) {
+  lots = auction.decode(feed.parse(witness.feed()))
+  for _, items in items_by_buyer(lots) {
+    for item in items {
+      stands = witness.truth.sales.any(sale => sale.number == item.sale.number and not sale.is_void)
+      expect stands or item.amount() is none
+    }
+  }
+}
+
+test "a feed that has its end never bills a voided sale, whatever was lost" (
+  actions: List<Action>,
+  outages: List<Outage>,
+) {
+  truth = Harbor(actions, has_end: true)
+  end = truth.lines.size
+  heard = truth.numbers_heard(outages)
+  for lost_before_end in 0..=6 {
+    kept = heard.filter(number => number < end - lost_before_end or number == end)
+    expect_no_void_billed(Witness(truth, kept))
+  }
+}

@@ -35,7 +35,7 @@ fn expected_row(witness: Witness, number: Int) -> Text? {
     :no_buyer => "no buyer {expected_round(witness, number)}"
     :stop => "sale {expected_round(witness, number)} {expected_sale(witness, number)}"
     :void => "void {witness.named_by(number)} {expected_sale(witness, witness.named_by(number))}"
-    :start | :tick | :boxes => return none
+    :start | :tick | :boxes | :end => return none
   }
 
   // A sale's boxes are counted at its take.

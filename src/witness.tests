@@ -2,7 +2,7 @@
 // It searches the whole feed for each answer, and shares no code with the decoder.
 import ./harbor { Action, Changes, Harbor, Outage, TrueSale }
 
-pub type Stage = between_rounds | falling | awaiting_take
+pub type Stage = between_rounds | falling | awaiting_take | over
 
 pub table Turn | before: Stage   | after: Stage {
   lot          | :between_rounds | :between_rounds
@@ -12,6 +12,7 @@ pub table Turn | before: Stage   | after: Stage {
   no_buyer     | :falling        | :between_rounds
   stop         | :falling        | :awaiting_take
   boxes        | :awaiting_take  | :between_rounds
+  end          | :between_rounds | :over
 }
 
 fn turn_of(line: Str) -> Turn {
