@@ -20,9 +20,6 @@ SPEC.md gives no wire format, so README.md defines one. These choices need the o
   - After a lost tick, the ticks that were heard go below zero. That sale is unresolved.
 - **Do lot numbers always rise?** They must. That is how lot 8 after lot 7 shows that no description
   was lost between them.
-- **Does the feed mark its end?** No, so messages lost after the last one heard can't be noticed,
-  and a sale whose void was lost there stays confirmed, with exit code 0. A closing message from the
-  clock would cure that. A feed that ends while the clock is running gets no warning either.
 - **Is a late beginning a loss?** No. A feed may begin at any number with a fully described lot, as
   a catch-up does. That gets a warning and exit code 0, even if earlier lots were really lost.
 - **Should a message that arrives twice be skipped?** No. A repeated or out-of-order number refuses
@@ -42,11 +39,18 @@ SPEC.md gives no wire format, so README.md defines one. These choices need the o
 7. A sale that no lost message could have changed stays confirmed, and stays in my total.
 8. A void that was heard stays a void, whatever is lost afterwards.
 9. A void must name a sale that can have happened, or the feed is refused.
+10. `notes` and `stops` are silent on standard error only if the feed is empty, or every message
+    from 1 to its `end` was heard.
+11. In a feed that has its `end`, I'm never billed for a sale that was voided, whichever messages
+    were lost.
 
 ## Other rules
 - A void may name a sale that was lost whole, but only by a number at which the gap has room for a
   buyer's stop and its take, and only once. Two such voids must name numbers at least three apart.
-- If the feed ends between a buyer's stop and its take, `notes` and `stops` treat the take as lost.
+- If the feed is cut off between a buyer's stop and its take, `notes` and `stops` treat the take as
+  lost.
+- `1 end` is a whole feed with no lots. `catch-up` refuses it, as it does any feed with no lot.
+- `7-7 end` is malformed, though before any other message `7-7` is read as 7.
 - A sale whose take was lost holds at least one box. A buyer's stop in a sold-out lot refuses the feed.
 - The clock may reach 0.00, and a buyer may stop it there.
 - Sales whose buyer was lost go on a last note, for "an unknown buyer".

@@ -26,7 +26,7 @@ Here a tick is lost on the way:
     Total due: 280.00
     fishclock: message 3 was lost
 
-It exits with 0 if nothing was lost, and with 1 if it printed its output but messages are missing.
+It exits with 0 if it found no loss, and with 1 if it printed its output but messages are missing.
 With 2 it prints only the reason: a bad command line, or a feed that can't be read, is malformed or
 contradicts itself. With 3 the output couldn't be written.
 
@@ -42,13 +42,15 @@ so a skipped number is a lost message. Blank lines, and lines that begin with `#
 | `stop [BUYER]` | in a round | Stops the clock. With no buyer, nothing is sold. |
 | `take N` | after a buyer's stop | The buyer takes N boxes. |
 | `void N` | between rounds | Cancels the sale in this lot whose stop was message N. |
+| `end` | between rounds | Closes the feed. No message can come after it. |
 
 A lot's fields are `species`, `grade`, `vessel`, `boxes`, `price` (for a box) and `step`. The first
 lot gives them all, and later lots only those that changed. Names are single words.
 
 **A catch-up** replays the current lot in the same format, with its description in full and each run
 of ticks merged: `7-8 tick 6` stands for messages 7 and 8. A display reads it, and goes on with the
-feed from the next number. Without `--at`, it reaches to the end of the feed.
+feed from the next number. Without `--at`, it reaches to the feed's last message. If it reaches an
+`end`, that is its last line.
 
 ## Lost messages
 The messages on either side of a gap, and its length, limit what it can have held. Whatever that
@@ -63,8 +65,14 @@ could have changed is printed as `?`, or marked unresolved.
 | a void | The lot's earlier sales may be void. |
 | a lot | The lot is unknown, and so is each field until a later lot gives it again. This is ruled out if the next lot's number follows on, or if a void reaches back across the gap. |
 
-To treat a garbled line as lost, delete it. That works only if a message follows it. If you delete
-the last one, nothing shows the loss, and a sale that it voided stays confirmed.
+**A feed without `end` can't show what came after its last message.** A sale that was voided there
+stays confirmed, and the exit code can still be 0. So unless the feed is empty, `notes` and `stops`
+give this as their last warning. `catch-up` doesn't, since a display joins during the auction.
+
+    fishclock: the feed has no end, so messages after 5 may be missing
+
+To treat a garbled line as lost, delete it. If no message follows it, that leaves a feed without
+`end`.
 
 ## What's proved and what's tested
 The proofs are about one step at a time: one message, one gap, one total. That the steps add up to

@@ -18,3 +18,4 @@
 18 tick 3
 19 stop anna
 20 take 6
+21 end

@@ -7,7 +7,7 @@ import ./message { Message, Number, Span }
 import ./problem { BadLine, Problem }
 import ./turns { Phase, kind_of }
 
-// What the messages from some point up to the next lot message reveal.
+// What the messages from some point up to the next lot message, or the end, reveal.
 data Outlook { next_lot: Number? = none, earliest_voided: Number? = none }
 
 fn outlooks(entries: [Entry]) -> List<Outlook> {
@@ -16,6 +16,7 @@ fn outlooks(entries: [Entry]) -> List<Outlook> {
     match entry.message.signal {
       :lot(number, _) => outlook = Outlook { next_lot: number }
       :void(sale) => outlook.earliest_voided = min(sale, outlook.earliest_voided else sale)
+      :end => outlook = Outlook {}
       else => {}
     }
 
@@ -36,9 +37,14 @@ fn Outlook.rules_out_new_lot(self, last_lot_heard: Number?, lost: Span) -> Bool 
 type Auction { closed: List<Lot> = [], current: Lot, last_lot_heard: Number? }
 
 pub fn decode(entries: [Entry]) -> List<Lot> {
+  // No message comes after an end.
+  claim if succeeds {
+    every i in 1..entries.size { entries[i - 1].message.signal is not :end }
+  }
+
   first = entries.first() else return []
   opening = opening_lot(first.message)
-  if opening is none and first.lost_before is none {
+  if opening is none and first.lost_before is none and first.message.signal is not :end {
     fail BadLine { line_number: first.line_number, problem: :no_first_lot }
   }
 
@@ -46,6 +52,10 @@ pub fn decode(entries: [Entry]) -> List<Lot> {
   ahead = outlooks(entries)
   for index, entry in entries {
     if index == 0 and opening is not none { continue }
+    if index > 0 and entries[index - 1].message.signal is :end {
+      fail BadLine { line_number: entry.line_number, problem: :after_end }
+    }
+
     auction.apply(entry, ahead[index]) catch problem {
       fail BadLine { line_number: entry.line_number, problem }
     }

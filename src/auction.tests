@@ -53,6 +53,12 @@ table Contradiction | messages: Str                              | problem: Prob
   short_gap         | "3 take 1"                                 | :gap_too_short
   lot_across_gap    | "5 lot 6"                                  | :lot_out_of_order
   same_lot          | "2 lot 7"                                  | :lot_out_of_order
+  end_in_round      | "2 start, 3 end"                           | :expected_stop
+  end_before_take   | "2 start, 3 stop anna, 4 end"              | :expected_take
+  second_end        | "2 end, 3 end"                             | :after_end
+  lot_after_end     | "2 end, 3 lot 8"                           | :after_end
+  gap_after_end     | "2 end, 4 take 1"                          | :after_end
+  stray_lot         | "3 start, 4 stop anna, 5 take 11, 6 end, 7 lot 8" | :after_end
 }
 
 test "a feed that contradicts itself is refused at that line" {

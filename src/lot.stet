@@ -98,7 +98,7 @@ pub spec fn can_follow(lot: Lot, signal: Signal) -> Bool {
   }
 }
 
-// A lot message is only checked for its turn here. The caller opens the new lot.
+// A lot message or an end is only checked for its turn here. The caller acts on it.
 pub fn Lot.hear(edit self, number: Number, signal: Signal) {
   claim succeeds == can_follow(old self, signal)
   claim @number == old @number and @description == old @description
@@ -138,6 +138,11 @@ pub fn Lot.hear(edit self, number: Number, signal: Signal) {
     @stock.sales == old @stock.sales + [Sale { ..sale, boxes }]
   }
 
+  // An end comes just between rounds, and changes nothing.
+  claim if signal is :end {
+    succeeds == (old @clock == :idle) and identical(self, old self)
+  }
+
   // Only a take or a void changes a sale, and a void changes just the one that it names.
   claim if signal is not :sale(_) | :void(_) { identical(@stock, old @stock) }
   claim @stock.blind_spots == old @stock.blind_spots
@@ -151,7 +156,7 @@ pub fn Lot.hear(edit self, number: Number, signal: Signal) {
   }
 
   match (@clock, signal) {
-    (:idle, :lot(_, _)) => {}
+    (:idle, :lot(_, _) | :end) => {}
     (:idle, :void(sale)) => {
       voided = @stock.void(sale)
       @record(number, :voided(sale, voided))

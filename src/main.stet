@@ -32,8 +32,14 @@ const exit_messages_lost: u8 = 1
 const exit_refused: u8 = 2
 const exit_output_lost: u8 = 3
 
-// A feed may begin late, as a catch-up does. That's worth a warning, but it isn't a loss.
-data Outcome { output: Text, losses: List<Text>, late_start: message.Number? = none }
+// A feed may begin late, as a catch-up does, or stop short of its end, as in mid-morning. Each is
+// worth a warning, but neither is a loss.
+data Outcome {
+  output: Text,
+  losses: List<Text>,
+  late_start: message.Number? = none,
+  no_end_after: message.Number? = none,
+}
 
 fn describe_losses(gaps: [(Span, Gap)]) -> List<Text> {
   gaps.map(((span, gap)) => {
@@ -45,6 +51,11 @@ fn describe_losses(gaps: [(Span, Gap)]) -> List<Text> {
 fn late_start(lots: [Lot]) -> message.Number? {
   event = try lots.first()?.events.first()
   if event.what is :opened and event.message > 1 { event.message } else { none }
+}
+
+fn no_end_after(entries: [feed.Entry]) -> message.Number? {
+  last = try entries.last()
+  if last.message.signal is :end { none } else { last.message.span.last }
 }
 
 fn read_feed(file: cli.File?) -> List<feed.Entry> {
@@ -59,7 +70,12 @@ fn report_on<E>(source: Source, report: fn([Lot]) -> Text fails E) -> Outcome {
     losses.push("the feed ends before the take for sale {last.message.span}")
   }
 
-  Outcome { output: report(lots), losses, late_start: late_start(lots) }
+  Outcome {
+    output: report(lots),
+    losses,
+    late_start: late_start(lots),
+    no_end_after: no_end_after(entries),
+  }
 }
 
 fn run(command: Command) -> Outcome {
@@ -101,5 +117,9 @@ fn main() -> u8 {
   }
 
   for loss in outcome.losses { warn(loss) }
+  if outcome.no_end_after is some(number) {
+    warn("the feed has no end, so messages after {number} may be missing")
+  }
+
   if outcome.losses.is_empty() { 0 } else { exit_messages_lost }
 }

@@ -49,7 +49,7 @@ test "stops prints the price and the boxes at every stop" with scenarios {
          24    9  no buyer  41.00  0.25     40  31.00                   0          6
 
     """
-  input = morning + "21 lot 9\n22 start\n23 tick 40\n24 stop\n"
+  input = morning.replace("21 end", "21 lot 9\n22 start\n23 tick 40\n24 stop\n25 end")
   with_tool(() => {
     expect run_command("stops", input: input) == CommandResult { stdout }
   })
@@ -151,10 +151,11 @@ test "each gap gets one warning, which says if it could hide a sale" (
 
 test "a feed that ends between a stop and its take is incomplete" with scenarios {
   with_tool(() => {
-    ran = run_command("notes", input: morning_without(20, 20))
+    ran = run_command("notes", input: morning_without(20, 21))
     expect ran.exit_code == 1
     expect ran.stdout.contains("unresolved: boxes")
-    expect ran.stderr == "fishclock: the feed ends before the take for sale 19\n"
+    expect ran.stderr
+      == "fishclock: the feed ends before the take for sale 19\n" + no_end_warning(19)
   })
 }
 
@@ -168,14 +169,14 @@ const anna_billed = """
 
   """
 
-fn no_end_after(last: Int) -> Text {
+fn no_end_warning(last: Int) -> Text {
   "fishclock: the feed has no end, so messages after {last} may be missing\n"
 }
 
 test "a feed with no end is billed as it stands, with a warning" with scenarios {
   with_tool(() => {
     expect notes_after(sale_to_anna)
-      == CommandResult { stdout: anna_billed, stderr: no_end_after(5) }
+      == CommandResult { stdout: anna_billed, stderr: no_end_warning(5) }
   })
 }
 
@@ -193,13 +194,67 @@ test "a sale is unresolved if its void may have been lost just before the end" w
   })
 }
 
+test "a whole feed gets no warning, and blank lines and comments may follow its end"
+    with scenarios {
+  with_tool(() => {
+    expect notes_after("{sale_to_anna}, 6 end, , # closed") == CommandResult { stdout: anna_billed }
+  })
+}
+
+test "a gap before the end leaves an earlier lot's sale confirmed" with scenarios {
+  stderr = "fishclock: messages 7-9 were lost, so whole sales may be missing\n"
+  with_tool(() => {
+    expect notes_after("{sale_to_anna}, 6 lot 8, 10 end")
+      == CommandResult { exit_code: 1, stdout: anna_billed, stderr }
+  })
+}
+
+test "stops has a row for a gap before the end, and none for the end" with scenarios {
+  stdout = """
+    message  lot  event   start  step  ticks  price  buyer  boxes  sold  remaining
+          1    7  lot                                          10     0         10
+          4    7  sale    60.00  0.25     12  57.00  anna       ?     ?          ?
+          5    7  lost 5                                              ?          ?
+
+    """
+  with_tool(() => {
+    expect run_command("stops", input: morning_without(5, 21) + "6 end\n")
+      == CommandResult { exit_code: 1, stdout, stderr: "fishclock: message 5 was lost\n" }
+  })
+}
+
+test "an end in a round is refused, and so is a message after the end" with scenarios {
+  with_tool(() => {
+    expect notes_after("2 start, 3 tick 12, 4 end")
+      == refused("line 4: the clock is running, so expected tick or stop")
+    expect notes_after("{sale_to_anna}, 6 end, 9 void 4")
+      == refused("line 7: no message can come after the end")
+  })
+}
+
+test "an end may be the only message" with scenarios {
+  with_tool(() => {
+    expect run_command("notes", input: "1 end\n") == CommandResult {}
+    expect run_command("notes", input: "2 end\n")
+      == CommandResult { exit_code: 1, stderr: "fishclock: message 1 was lost\n" }
+    expect run_command("catch-up", input: "1 end\n")
+      == refused("no lot has been described by that point in the feed")
+  })
+}
+
+test "the last number heard may be the end of a range of ticks" with scenarios {
+  with_tool(() => {
+    expect notes_after("2 start, 3-9 tick 12") == CommandResult { stderr: no_end_warning(9) }
+  })
+}
+
 fn expect_warning_unless_whole(witness: Witness, command: Str) {
   ran = run_command(command, input: witness.feed())
   expect ran.stderr.is_empty()
     == (witness.heard.is_empty() or witness.heard == witness.truth.numbers())
 
   last = witness.heard.last() else return
-  expect ran.stderr.ends_with(no_end_after(last)) == (witness.turn(last) != :end)
+  expect ran.stderr.ends_with(no_end_warning(last)) == (witness.turn(last) != :end)
   expect ran.exit_code
     == if witness.silences.is_empty() and witness.turn(last) != :stop { 0 } else { 1 }
 }
@@ -241,10 +296,19 @@ test "catch-up describes the lot in full, and merges its ticks" with scenarios {
   with_tool(() => {
     expect run_command("catch-up morning --at 8") == CommandResult { stdout: joining_at_8 }
     expect run_command("catch-up morning --at 17") == CommandResult { stdout: joining_at_17 }
-    expect run_command("catch-up morning") == run_command("catch-up morning --at 20")
-    expect run_command("catch-up morning --at 21") == refused("the feed ends before that message")
+    expect run_command("catch-up morning") == run_command("catch-up morning --at 21")
+    expect run_command("catch-up morning --at 22") == refused("the feed ends before that message")
     expect run_command("catch-up", input: "9 tick\n")
       == refused("no lot has been described by that point in the feed")
+  })
+}
+
+test "a catch-up that reaches the end prints it last" with scenarios {
+  opening = morning_without(3, 21)
+  closing = "5 stop anna\n6 take 4\n7 end\n"
+  with_tool(() => {
+    expect run_command("catch-up", input: "{opening}3 tick\n4 tick 5\n{closing}")
+      == CommandResult { stdout: "{opening}3-4 tick 6\n{closing}" }
   })
 }
 
@@ -297,14 +361,16 @@ test "catch-up warns of just the gaps that begin between its lot and the join" (
 }
 
 test "a feed that begins just one message late gets a warning" with scenarios {
-  stderr = "fishclock: the feed begins at message 2, so earlier lots aren't shown\n"
+  stderr =
+    "fishclock: the feed begins at message 2, so earlier lots aren't shown\n" + no_end_warning(2)
   with_tool(() => {
     expect run_command("notes", input: "2{morning.lines()[0][1..]}\n") == CommandResult { stderr }
   })
 }
 
 test "a feed that begins with a catch-up has lost nothing" with scenarios {
-  stderr = "fishclock: the feed begins at message 16, so earlier lots aren't shown\n"
+  stderr =
+    "fishclock: the feed begins at message 16, so earlier lots aren't shown\n" + no_end_warning(17)
   with_tool(() => {
     expect run_command("notes", input: joining_at_17) == CommandResult { stderr }
   })

@@ -24,6 +24,7 @@ pub type Signal =
   | pass                // A stop with no buyer.
   | sale(boxes: Boxes)  // The feed calls this "take".
   | void(sale: Number)  // A sale goes by the number of its stop message.
+  | end
 
 // Only a tick may stand for more than one message number.
 pub data Message { span: Span, signal: Signal }
@@ -34,6 +35,7 @@ pub fn parse(line: Str) -> Message {
   span = parse_span(numbering) else fail Problem.bad_numbering
   signal = parse_signal(words[1..])
   if span.size() > 1 and signal is not :tick(_) { fail Problem.bad_numbering }
+  if signal is :end and numbering.has('-') { fail Problem.bad_numbering }  // Even 7-7.
   if signal is :tick(count) and count < span.size() { fail Problem.too_few_ticks }
   Message { span, signal }
 }
@@ -56,6 +58,7 @@ fn parse_signal(words: [Str]) -> Signal {
     ["stop", buyer] => :stop(parse_name(buyer))
     ["take", boxes] => :sale(parse_number(boxes))
     ["void", sale] => :void(parse_number(sale))
+    ["end"] => :end
     else => fail Problem.bad_message
   }
 }
@@ -110,6 +113,7 @@ pub fn Message.encode(self) -> Text {
     :stop(buyer) => "stop {buyer}"
     :sale(boxes) => "take {boxes}"
     :void(sale) => "void {sale}"
+    :end => "end"
   }
 
   "{@span} {words}"

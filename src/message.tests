@@ -10,15 +10,19 @@ test "each kind of message is read" {
   expect parse("1 stop anna").signal == :stop("anna")
   expect parse("1 take 4").signal == :sale(4)
   expect parse("9 void 5").signal == :void(5)
+  expect parse("7 end").signal == :end
 }
 
 test "a message needs a number" {
-  line = each("", "tick", "0 tick", "-1 tick", "5-3 tick", "3- tick", "3-5 start")
+  line =
+    each("", "tick", "0 tick", "-1 tick", "5-3 tick", "3- tick", "3-5 start", "7-8 end", "7-7 end")
   expect parse(line) fails :bad_numbering
 }
 
 test "a message has just its own words" {
-  expect parse(each("1", "1 bid", "1 lot", "1 take", "1 void", "1 stop a b")) fails :bad_message
+  expect parse(
+    each("1", "1 bid", "1 lot", "1 take", "1 void", "1 stop a b", "7 end now")
+  ) fails :bad_message
 }
 
 test "a count is a positive whole number" {
@@ -52,6 +56,7 @@ test "a message is written as it was read" {
     "4 stop #9",
     "5 take 4",
     "6 void 4",
+    "7 end",
   )
   expect parse(line).encode() == line
 }

@@ -5,7 +5,7 @@ pub table Problem  | message: Str {
   cut_short        | "the last line has no line ending, so it may have been cut short"
   out_of_order     | "message numbers must rise"
   bad_numbering    | "expected a message number from 1 up, or a range such as 3-9 before a tick"
-  bad_message      | "expected lot N [FIELD=VALUE...], start [PRICE], tick [N], stop [BUYER], take N or void N"
+  bad_message      | "expected lot N [FIELD=VALUE...], start [PRICE], tick [N], stop [BUYER], take N, void N or end"
   bad_number       | "expected a whole number from 1 up"
   too_few_ticks    | "a range of messages needs at least one tick for each"
   bad_price        | "expected a price in whole cents, such as 12.50"
@@ -18,11 +18,12 @@ pub table Problem  | message: Str {
   voided_twice     | "that sale is already void"
   no_first_lot     | "message 1 must be a lot with species, grade, vessel, boxes, price and step"
   lot_out_of_order | "lot numbers must rise"
-  expected_round   | "the clock isn't running, so expected lot, start or void"
+  expected_round   | "the clock isn't running, so expected lot, start, void or end"
   expected_stop    | "the clock is running, so expected tick or stop"
   expected_take    | "a buyer has stopped the clock, so expected take"
   below_zero       | "the ticks take the price below zero"
   gap_too_short    | "too few messages were lost for this one to come next"
+  after_end        | "no message can come after the end"
 }
 
 pub data BadLine { line_number: Int, problem: Problem }

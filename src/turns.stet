@@ -22,5 +22,7 @@ pub fn kind_of(signal: Signal) -> Kind {
     :pass => :pass
     :stop(_) => :stop
     :sale(_) => :sale
+    // An end comes wherever a lot could. It has no kind of its own, since no gap can hold one.
+    :end => :lot
   }
 }
