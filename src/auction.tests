@@ -151,7 +151,7 @@ fn expect_no_guess(truth: Harbor, heard: [Text]) {
 }
 
 test "whatever is lost, all that is stated is true" (actions: List<Action>, outages: List<Outage>) {
-  truth = Harbor(actions)
+  truth = Harbor(actions, has_end: each(false, true))
   expect_no_guess(truth, truth.lines)
   expect_no_guess(truth, truth.lines_heard(outages))
 }

@@ -6,7 +6,7 @@ test "a display that catches up decodes the rest as if it had been there" (
   actions: List<Action>,
   outages: List<Outage>,
 ) {
-  lines = Harbor(actions).lines_heard(outages)
+  lines = Harbor(actions, has_end: each(false, true)).lines_heard(outages)
   entries = feed.parse(as_feed(lines))
   all_along = auction.decode(entries)
   first_lot = entries.find_where(entry => entry.message.signal is :lot(_, _)) else return

@@ -144,7 +144,7 @@ test "each gap gets one warning, which says if it could hide a sale" (
   actions: List<Action>,
   outages: List<Outage>,
 ) {
-  witness = after_outages(actions, outages)
+  witness = after_outages(actions, outages, has_end: each(false, true))
   expected = witness.silences.map(silence => warning_for(silence))
   expect describe_losses(gaps_in(auction.decode(feed.parse(witness.feed())))) == expected
 }
@@ -348,7 +348,7 @@ test "catch-up warns of just the gaps that begin between its lot and the join" (
   actions: [Action; 6],
   outages: List<Outage>,
 ) with scenarios {
-  witness = after_outages(actions, outages)
+  witness = after_outages(actions, outages, has_end: each(false, true))
   with_tool(() => {
     for at in witness.truth.numbers() {
       opening = witness.lots_heard().last_where(number => number <= at) else continue

@@ -100,12 +100,13 @@ test "the notes say just what can be known after many losses" (
   actions: List<Action>,
   outages: List<Outage>,
 ) {
-  expect_exact_notes(after_outages(actions, outages))
+  expect_exact_notes(after_outages(actions, outages, has_end: each(false, true)))
 }
 
 test "the notes say just what can be known after one loss" (actions: List<Action>, position: u16) {
+  has_end = each(false, true)
   for lost in 1..=6 {
-    expect_exact_notes(after_one_outage(actions, position, lost))
+    expect_exact_notes(after_one_outage(actions, position, lost, has_end))
   }
 }
 
@@ -135,4 +136,10 @@ test "a feed that has its end never bills a voided sale, whatever was lost" (
     kept = heard.filter(number => number < end - lost_before_end or number == end)
     expect_no_void_billed(Witness(truth, kept))
   }
+}
+
+test "that holds after any loss from a short auction" {
+  for_every_loss(each(short_auctions), witness => {
+    if witness.heard.has(witness.truth.lines.size) { expect_no_void_billed(witness) }
+  })
 }

@@ -74,15 +74,16 @@ test "the stops show just what can be known after many losses" (
   actions: List<Action>,
   outages: List<Outage>,
 ) {
-  expect_exact_stops(after_outages(actions, outages))
+  expect_exact_stops(after_outages(actions, outages, has_end: each(false, true)))
 }
 
 test "the stops show just what can be known after one loss, or none" (
   actions: List<Action>,
   position: u16,
 ) {
+  has_end = each(false, true)
   for lost in 0..=6 {
-    expect_exact_stops(after_one_outage(actions, position, lost))
+    expect_exact_stops(after_one_outage(actions, position, lost, has_end))
   }
 }
 

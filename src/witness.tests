@@ -175,14 +175,14 @@ pub fn Witness.knows_count_across(self, silence: Silence) -> Bool {
     and not (has_live_sale and silence.could_hold(:void))
 }
 
-pub fn after_outages(actions: [Action], outages: [Outage]) -> Witness {
-  truth = Harbor(actions)
+pub fn after_outages(actions: [Action], outages: [Outage], has_end: Bool = false) -> Witness {
+  truth = Harbor(actions, has_end)
   Witness(truth, truth.numbers_heard(outages))
 }
 
 // Hears all but one run of lines. Such a feed has the most sales that must stay confirmed.
-pub fn after_one_outage(actions: [Action], position: u16, lost: Int) -> Witness {
-  truth = Harbor(actions)
+pub fn after_one_outage(actions: [Action], position: u16, lost: Int, has_end: Bool) -> Witness {
+  truth = Harbor(actions, has_end)
   first = 1 + Int(position) % truth.lines.size
   Witness(truth, truth.numbers().filter(number => not (first <= number < first + lost)))
 }
@@ -202,9 +202,9 @@ pub const short_auctions: List<List<Action>> = [
   ],
 ]
 
-// The last lines may be lost too, so this includes each feed that ends early.
+// The last lines may be lost too, so this includes each feed that is cut off before its end.
 pub fn for_every_loss<E>(actions: [Action], check: fn(Witness) fails E) {
-  truth = Harbor(actions)
+  truth = Harbor(actions, has_end: true)
   for lost in 0..(1 << truth.lines.size) {
     check(Witness(truth, truth.numbers().filter(number => (lost >> (number - 1)) % 2 == 0)))
   }
