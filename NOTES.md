@@ -57,4 +57,5 @@ SPEC.md gives no wire format, so README.md defines one. These choices need the o
 - A catch-up reports only the losses since its own lot opened, and leaves out fields that aren't known.
 - `--at` inside a gap reports the whole of that gap.
 - `--at` inside a range of merged ticks ends the catch-up before that range.
+- `--at` beyond an `end` is refused, even if stray messages follow it.
 - A malformed line after `--at` refuses the catch-up, but a contradiction there doesn't.

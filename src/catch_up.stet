@@ -51,7 +51,8 @@ pub fn CatchUp.new(entries: [Entry], at: Number?) -> CatchUp {
 }
 
 fn entries_through(entries: [Entry], at: Number) -> [Entry] {
-  if entries.last() is some(last) and last.message.span.last < at { fail Unavailable.past_the_end }
+  ending = entries.first_where(entry => entry.message.signal is :end) else entries.last()
+  if ending is some(last) and last.message.span.last < at { fail Unavailable.past_the_end }
   entries[..entries.partition_point(entry => entry.message.span.last <= at)]
 }
 

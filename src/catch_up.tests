@@ -72,3 +72,9 @@ test "joining inside a range of ticks ends the catch-up before it" {
 test "a field that a lost lot may have changed is left out" {
   expect replay_of("{whole_lot}3 lot 9 grade=B\n") == "3 lot 9 grade=B\n"
 }
+
+test "a display can join at the end, and no later, whatever follows it" {
+  input = "{whole_lot}2 end\n{each("", "5 lot 8\n")}"
+  expect replay_of(input, 2) == "{whole_lot}2 end\n"
+  expect replay_of(input, each(3..=6)) fails Unavailable.past_the_end
+}
