@@ -1,5 +1,5 @@
 // These tests run the real main on a simulated machine.
-import server/scenarios { CommandResult, run_command, start_command }
+import server/scenarios { CommandResult, run_command, start_command, write_file }
 import ./harbor { Action, Harbor, Outage, unpadded }
 import ./witness { Silence, Witness, after_outages }
 
@@ -427,5 +427,15 @@ test "a reader that goes away ends the tool with 141" with scenarios {
     process = start_command("notes morning")
     process.close_output()
     expect process.wait_for_exit(1m) == 141
+  })
+}
+
+test "a reader that goes away doesn't hide that the feed has no end" with scenarios {
+  with_tool(() => {
+    write_file("cut", morning_without(6, 21))
+    process = start_command("notes cut")
+    process.close_output()
+    expect process.wait_for_exit(1m) == 141
+    expect process.stderr() == no_end_warning(5)
   })
 }
