@@ -439,3 +439,19 @@ test "a reader that goes away doesn't hide that the feed has no end" with scenar
     expect process.stderr() == no_end_warning(5)
   })
 }
+
+test "the warnings are the same whether or not the output is read" (
+  actions: [Action; 4],
+  outages: List<Outage>,
+  has_end: Bool,
+) with scenarios {
+  with_tool(() => {
+    write_file("feed", after_outages(actions, outages, has_end).feed())
+    for command in ["notes feed", "stops feed", "catch-up feed"] {
+      process = start_command(command)
+      process.close_output()
+      expect process.wait_for_exit(1m) is not none
+      expect process.stderr() == run_command(command).stderr
+    }
+  })
+}

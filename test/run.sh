@@ -48,6 +48,8 @@ expect_text err 'no such file or folder'
 if [ -w /dev/full ]; then
   expect_exit 3 sh -c '"$PROGRAM" notes lossy > /dev/full'
   expect_text err 'the output is incomplete'
+  expect_text err 'message 3 was lost'
+  expect_text err 'the feed has no end'
 fi
 
 expect_exit 0 "$PROGRAM" --help
