@@ -52,6 +52,8 @@ SPEC.md gives no wire format, so README.md defines one. These choices need the o
 - `1 end` is a whole feed with no lots. `catch-up` refuses it, as it does any feed with no lot.
 - `7-7 end` is malformed, though before any other message `7-7` is read as 7.
 - A sale whose take was lost holds at least one box. A buyer's stop in a sold-out lot refuses the feed.
+- The warnings are printed even if the output can't be written. A closed pipe, as after `| head`,
+  exits with 141.
 - The clock may reach 0.00, and a buyer may stop it there.
 - Sales whose buyer was lost go on a last note, for "an unknown buyer".
 - A catch-up reports only the losses since its own lot opened, and leaves out fields that aren't known.

@@ -31,6 +31,7 @@ Join is cli.Cli { file as "FILE", at as "--at N" }
 const exit_messages_lost: u8 = 1
 const exit_refused: u8 = 2
 const exit_output_lost: u8 = 3
+const exit_reader_gone: u8 = 141  // What a shell reports for a closed pipe.
 
 // A feed may begin late, as a catch-up does, or stop short of its end, as in mid-morning. Each is
 // worth a warning, but neither is a loss.
@@ -94,6 +95,18 @@ fn run(command: Command) -> Outcome {
 
 fn warn(text: Str) { io.print_error("fishclock: {text}") }
 
+// Returns an exit code if the output couldn't be written. Even a closed pipe doesn't end the
+// program here, since the warnings are still to come.
+fn write_output(output: Str) -> u8? {
+  io.write_stdout(output) catch e {
+    if e.reason is :closed { return exit_reader_gone }
+    warn("the output is incomplete: {e}")
+    return exit_output_lost
+  }
+
+  none
+}
+
 fn main() -> u8 {
   command = cli.read<Command>("fishclock") catch e { return cli.report(e) }
   outcome = run(command) catch e {
@@ -111,15 +124,12 @@ fn main() -> u8 {
     warn("the feed begins at message {number}, so earlier lots aren't shown")
   }
 
-  io.with_stdout(add => add(outcome.output)) catch e {
-    warn("the output is incomplete: {e}")
-    return exit_output_lost
-  }
-
+  write_failure = write_output(outcome.output)
   for loss in outcome.losses { warn(loss) }
   if outcome.no_end_after is some(number) {
     warn("the feed has no end, so messages after {number} may be missing")
   }
 
+  if write_failure is some(exit_code) { return exit_code }
   if outcome.losses.is_empty() { 0 } else { exit_messages_lost }
 }
