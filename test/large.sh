@@ -15,13 +15,16 @@ awk -v lot="$lot" 'BEGIN {
     print ++n, "take 1"
     print ++n, "lot", i
   }
+  print ++n, "end"
 }' > many_lots
-"$PROGRAM" notes many_lots > out
+"$PROGRAM" notes many_lots > out 2> err
+test ! -s err
 test "$(grep -c '^Total due: 1800.00$' out)" -eq 1000
 "$PROGRAM" stops many_lots > out
 test "$(grep -c ' 199999$' out)" -eq 200000
 "$PROGRAM" catch-up many_lots > out
-test "$(cat out)" = "1000001 lot 200001 ${lot#1 lot 1 }"
+test "$(cat out)" = "1000001 lot 200001 ${lot#1 lot 1 }
+1000002 end"
 
 # One lot of 200,000 sales, each followed by a lost message that may have voided it.
 awk -v lot="$lot" 'BEGIN {
