@@ -1,31 +1,10 @@
 # Notes
 
 ## Open questions
-SPEC.md gives no wire format, so README.md defines one. These choices need the owner's eye.
-- **Is a price for a box or for a kilo?** For a box. The feed carries no weights.
-- **Is "the next round" in the same lot?** Yes. Boxes left when the next lot opens stay unsold.
-- **Can a void reach into an earlier lot?** No. If it could, one lost message would put every
-  earlier sale of the day in doubt. Such a void refuses the feed, so no buyer gets a note.
-- **Does a sale depend on a lost message that may have been its void?** Yes, so it's unresolved.
-- **How hard should the decoder work to clear a doubt?** It uses only what README.md lists under
-  "Lost messages". It doesn't reason from prices or boxes, so a lost take stays unknown even if only
-  one box was left. Nor does it learn from the void of a lost sale: after `4 take 2`, `8 void 6`
-  shows that 5-7 were a start, a stop and a take, yet the earlier sale "may be void". Both are
-  exceptions to rule 7, and leave a good sale out of a total, with a warning.
-- **Should a contradiction that a gap hides refuse the feed?** Not all do, and these are exceptions
-  to rules 2 and 9. They exit with 1, and finding them would mean searching for what each gap held.
-  - Two buyers take 5 of 10 boxes each, one message is lost, and a third takes 10. One void can't
-    have freed them all, but the third sale is confirmed, and the first two are unresolved.
-  - A void names a lost sale that had no boxes left to buy, or no room for a first lot before it.
-  - After a lost tick, the ticks that were heard go below zero. That sale is unresolved.
-- **Do lot numbers always rise?** They must. That is how lot 8 after lot 7 shows that no description
-  was lost between them.
-- **Is a late beginning a loss?** No. A feed may begin at any number with a fully described lot, as
-  a catch-up does. That gets a warning and exit code 0, even if earlier lots were really lost.
-- **Should a message that arrives twice be skipped?** No. A repeated or out-of-order number refuses
-  the feed, even if the two lines are the same.
-- **When are two names one buyer?** When their bytes match, which is also how they're sorted. So
-  `Anna` and `anna` get separate notes, and so do Unicode's two ways of writing `Åse`.
+- **Should a message that arrives twice be skipped?** Not for now, says the owner. A repeated or
+  out-of-order number refuses the feed, even if the two lines are the same.
+- **Can `end` be message 1?** Yes, since a `lot` could be. That's a whole feed with no lots.
+  `catch-up` refuses it, as it does any feed with no lot.
 
 ## Rules that must always hold
 1. I pay the round's starting price less one step for each tick, to the cent, and never below zero.
@@ -44,12 +23,20 @@ SPEC.md gives no wire format, so README.md defines one. These choices need the o
 11. In a feed that has its `end`, I'm never billed for a sale that was voided, whichever messages
     were lost.
 
+The owner has accepted two limits, which README.md gives under "Limits". A needless doubt is an
+exception to rule 7, and a contradiction that a gap hides is one to rules 2 and 9.
+
 ## Other rules
+- Boxes left when the next lot opens stay unsold.
+- A void that names a sale in an earlier lot refuses the feed.
+- A feed may begin at any number with a fully described lot, as a catch-up does. That gets a warning
+  and exit code 0, even if earlier lots were really lost.
+- Two names are one buyer only when their bytes match, which is also how they're sorted. So `Anna`
+  and `anna` get separate notes, and so do Unicode's two ways of writing `Åse`.
 - A void may name a sale that was lost whole, but only by a number at which the gap has room for a
   buyer's stop and its take, and only once. Two such voids must name numbers at least three apart.
 - If the feed is cut off between a buyer's stop and its take, `notes` and `stops` treat the take as
   lost.
-- `1 end` is a whole feed with no lots. `catch-up` refuses it, as it does any feed with no lot.
 - `7-7 end` is malformed, though before any other message `7-7` is read as 7.
 - A sale whose take was lost holds at least one box. A buyer's stop in a sold-out lot refuses the feed.
 - The warnings are printed even if the output can't be written. A closed pipe, as after `| head`,

@@ -65,14 +65,27 @@ could have changed is printed as `?`, or marked unresolved.
 | a void | The lot's earlier sales may be void. |
 | a lot | The lot is unknown, and so is each field until a later lot gives it again. This is ruled out if the next lot's number follows on, or if a void reaches back across the gap. |
 
+To treat a garbled line as lost, delete it. If no message follows it, that leaves a feed without
+`end`.
+
+## Limits
 **A feed without `end` can't show what came after its last message.** A sale that was voided there
 stays confirmed, and the exit code can still be 0. So unless the feed is empty, `notes` and `stops`
 give this as their last warning. `catch-up` doesn't, since a display joins during the auction.
 
     fishclock: the feed has no end, so messages after 5 may be missing
 
-To treat a garbled line as lost, delete it. If no message follows it, that leaves a feed without
-`end`.
+**Some doubts are needless.** The decoder uses only what "Lost messages" lists. It doesn't reason
+from prices or boxes, so a lost take stays unknown even if only one box was left. Nor does it learn
+from the void of a lost sale: after `4 take 2`, `8 void 6` shows that 5-7 were a start, a stop and a
+take, yet the earlier sale "may be void". Either leaves a good sale out of a total, with a warning.
+
+**A gap can hide a contradiction.** The decoder doesn't search for what each gap held, so feeds like
+these exit with 1, and aren't refused:
+- Two buyers take 5 of 10 boxes each, one message is lost, and a third takes 10. One void can't have
+  freed them all, but the third sale can be confirmed, and the first two are unresolved.
+- A void names a lost sale that had no boxes left to buy, or no room for a first lot before it.
+- After a lost tick, the ticks that were heard go below zero. That sale is unresolved.
 
 ## What's proved and what's tested
 The proofs are about one step at a time: one message, one gap, one total. That the steps add up to
@@ -90,6 +103,8 @@ Proved:
 - Between rounds, a lot accepts a void exactly when its sale hasn't been voided, and either was heard
   or has a number that a gap and the earlier voids left room for. It gives back just that sale's
   boxes, and a void that was heard stays a void.
+- A lot accepts an `end` exactly between rounds, and isn't changed by it. Decoding refuses any message
+  that comes after an `end`.
 - Judging by a gap's length and the order of messages never rules out a kind that was really lost,
   or the number of a sale that was lost whole. Each kind that it doesn't rule out really fits.
 - A gap marks its lot's standing sales as possibly void if it has room for a void, and otherwise
@@ -109,6 +124,8 @@ Only tested:
   model (src/witness.tests) works out what can still be known. The notes, the stops and the warnings
   about gaps must match it word for word. They try generated auctions, and every way to lose
   messages from four short ones.
+- That `notes` and `stops` give no warning only if the feed is empty, or was heard from 1 to its
+  `end`, and that a feed with its `end` never bills a voided sale, whatever was lost.
 - That a display which catches up at any point decodes the rest as if it had listened all along.
 - That the command doesn't panic on damaged input, and copes with a million messages.
 
