@@ -1,10 +1,9 @@
 # Notes
 
 ## Open questions
-- **Should a message that arrives twice be skipped?** Not for now, says the owner. A repeated or
-  out-of-order number refuses the feed, even if the two lines are the same.
-- **Can `end` be message 1?** Yes, since a `lot` could be. That's a whole feed with no lots.
-  `catch-up` refuses it, as it does any feed with no lot.
+- **Should the archive remember that a copy left a field out?** It can't, since `merge` prints a lot
+  message once, with every field that any copy gives. So a recording that turns up later may
+  contradict the original files, and yet be accepted beside their archive.
 
 ## Rules that must always hold
 1. I pay the round's starting price less one step for each tick, to the cent, and never below zero.
@@ -18,10 +17,18 @@
 7. A sale that no lost message could have changed stays confirmed, and stays in my total.
 8. A void that was heard stays a void, whatever is lost afterwards.
 9. A void must name a sale that can have happened, or the feed is refused.
-10. `notes` and `stops` are silent on standard error only if the feed is empty, or every message
-    from 1 to its `end` was heard.
+10. `notes`, `stops` and `merge` are silent on standard error only if the feed is empty, or every
+    message from 1 to its `end` was heard.
 11. In a feed that has its `end`, I'm never billed for a sale that was voided, whichever messages
     were lost.
+12. The order of files and lines, and giving any of them twice, never changes the standard output or
+    the exit code.
+13. If recordings of a morning, without ranges, hold every message between them, I get exactly the
+    notes of the whole feed.
+14. Once the feed has its `end`, adding a recording never changes a confirmed sale. Either it stays
+    on my note as it was, or the files are refused.
+15. Copies that differ are refused as a conflict. The program never chooses between them.
+16. Given the output of `merge`, every command answers as it does for the files themselves.
 
 The owner has accepted two limits, which README.md gives under "Limits". A needless doubt is an
 exception to rule 7, and a contradiction that a gap hides is one to rules 2 and 9.
@@ -35,8 +42,8 @@ exception to rule 7, and a contradiction that a gap hides is one to rules 2 and 
   and `anna` get separate notes, and so do Unicode's two ways of writing `Åse`.
 - A void may name a sale that was lost whole, but only by a number at which the gap has room for a
   buyer's stop and its take, and only once. Two such voids must name numbers at least three apart.
-- If the feed is cut off between a buyer's stop and its take, `notes` and `stops` treat the take as
-  lost.
+- If the feed is cut off between a buyer's stop and its take, `notes`, `stops` and `merge` treat the
+  take as lost.
 - `7-7 end` is malformed, though before any other message `7-7` is read as 7.
 - A sale whose take was lost holds at least one box. A buyer's stop in a sold-out lot refuses the feed.
 - The warnings are printed even if the output can't be written. A closed pipe, as after `| head`,
@@ -47,4 +54,11 @@ exception to rule 7, and a contradiction that a gap hides is one to rules 2 and 
 - `--at` inside a gap reports the whole of that gap.
 - `--at` inside a range of merged ticks ends the catch-up before that range.
 - `--at` beyond an `end` is refused, even if stray messages follow it.
-- A malformed line after `--at` refuses the catch-up, but a contradiction there doesn't.
+- A malformed line or a conflict after `--at` refuses the catch-up, but a contradiction there doesn't.
+- A refusal gives one reason. An unreadable file or a malformed line comes first, then a conflict,
+  and then a contradiction.
+- A contradiction names the first copy of its message, in the order given. If one copy of a lot
+  message changes a field that another leaves out, it names the copy that changes it.
+- If the ticks inside a range don't fit its count, the conflict names the range, and the tick at
+  which the count stops fitting.
+- Copies of message 1 may each leave fields out, so long as they give all six between them.
