@@ -45,7 +45,7 @@ pub fn decode(entries: [Entry]) -> List<Lot> {
   first = entries.first() else return []
   opening = opening_lot(first.message)
   if opening is none and first.lost_before is none and first.message.signal is not :end {
-    fail BadLine { line_number: first.line_number, problem: :no_first_lot }
+    fail BadLine { place: first.place, problem: :no_first_lot }
   }
 
   var auction = Auction { current: opening else Lot.unknown(), last_lot_heard: opening?.number }
@@ -53,11 +53,11 @@ pub fn decode(entries: [Entry]) -> List<Lot> {
   for index, entry in entries {
     if index == 0 and opening is not none { continue }
     if index > 0 and entries[index - 1].message.signal is :end {
-      fail BadLine { line_number: entry.line_number, problem: :after_end }
+      fail BadLine { place: entry.place, problem: :after_end }
     }
 
     auction.apply(entry, ahead[index]) catch problem {
-      fail BadLine { line_number: entry.line_number, problem }
+      fail BadLine { place: entry.place, problem }
     }
   }
 

@@ -1,4 +1,5 @@
 import ./harbor { Action, Changes, Harbor, Outage, TrueLot, as_feed }
+import ./problem { Place }
 import ./stock { Balance, Sale }
 import ./description { Description }
 import ./witness { Witness, after_outages, for_every_loss, short_auctions }
@@ -65,8 +66,8 @@ test "a feed that contradicts itself is refused at that line" {
   case = each(Contradiction.all)
   line_number = case.messages.count(",") + 2
   expect lots_after(case.messages) fails BadLine { .. }
-  _ = lots_after(case.messages) catch e {
-    expect e == BadLine { line_number, problem: case.problem }
+  _ = lots_after(case.messages) catch BadLine(e) {
+    expect e == BadLine { place: Place { line_number }, problem: case.problem }
   }
 }
 

@@ -1,10 +1,11 @@
-// Reads a recorded feed, and finds the gaps in its numbering.
+// Pools recorded lines into one feed, and finds the gaps in its numbering.
+import ./conflict { Conflict }
+import ./copies { combine }
 import ./message { Message, Span }
-import ./problem { BadLine, Problem }
+import ./problem { Place }
+import ./recording { Line }
 
-const byte_order_mark = "\u{feff}"
-
-pub data Entry { line_number: Int, message: Message, lost_before: Span? }
+pub data Entry { place: Place, message: Message, lost_before: Span? }
 
 // Whether the entry comes after message `previous`, and gives just the numbers between as lost.
 spec fn follows(previous: Int, entry: Entry) -> Bool {
@@ -22,40 +23,33 @@ pub spec fn accounts_for_every_number(entries: [Entry]) -> Bool {
   }
 }
 
+// Reads a feed that has just one recording.
 pub fn parse(input: [u8]) -> List<Entry> {
   claim if succeeds { accounts_for_every_number(result) }
 
-  var entries = List<Entry>(), line_number = 0
-  var rest = input.strip_prefix(byte_order_mark) else input
-  while not rest.is_empty() {
-    line_number += 1
+  pool(recording.parse(input))
+}
 
-    // Without this test, a "take 12" that was half written would pass for "take 1".
-    (line, some(after)) = rest.cut('\n') else fail BadLine { line_number, problem: :cut_short }
-    add_line(edit entries, line, line_number) catch problem {
-      fail BadLine { line_number, problem }
+pub fn pool(take lines: List<Line>) -> List<Entry> {
+  claim if succeeds { accounts_for_every_number(result) }
+
+  lines.sort_by(line => (line.message.span.last, -line.message.span.first))
+  var entries = List<Entry>()
+  for same_span in lines.chunks_by(line => line.message.span) {
+    heard = combine(same_span)
+    if entries.last() is some(last) and last.message.span.last >= heard.span.first {
+      one = Line { place: last.place, message: last.message }
+      fail Conflict { one, other: same_span[0], reason: :ranges_overlap }
     }
 
-    rest = after
+    lost_before = gap_between(entries, heard.span)
+    entries.push(Entry { place: same_span[0].place, message: heard, lost_before })
   }
 
   entries
 }
 
-fn add_line(edit entries: List<Entry>, line: [u8], line_number: Int) {
-  trimmed = line.trim()
-  if trimmed.is_empty() or trimmed.starts_with("#") { return }
-
-  text = trimmed.utf8() else fail Problem.not_utf8
-  heard = message.parse(text)
+fn gap_between(entries: [Entry], next: Span) -> Span? {
   previous: Int = entries.last()?.message.span.last else 0
-  next = heard.span.first
-  if next <= previous { fail Problem.out_of_order }
-  lost_before: Span? = if next == previous + 1 {
-    none
-  } else {
-    Span { first: previous + 1, last: next - 1 }
-  }
-
-  entries.push(Entry { line_number, message: heard, lost_before })
+  if next.first == previous + 1 { none } else { Span { first: previous + 1, last: next.first - 1 } }
 }

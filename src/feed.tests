@@ -1,6 +1,8 @@
+import ./problem { BadLine }
+
 test "blank lines and comments are skipped, and still counted" {
   entries = parse("# Monday\r\n\r\n1 start\r\n2 tick\n")
-  expect entries.map(entry => entry.line_number) == [3, 4]
+  expect entries.map(entry => entry.place.line_number) == [3, 4]
 }
 
 test "a comment in Latin-1 is skipped" {
@@ -19,14 +21,43 @@ test "gaps are found, even before the first message" {
     == [Span { first: 1, last: 2 }, none, none, Span { first: 8, last: 8 }]
 }
 
+fn pooled(input: Str) -> List<Text> { parse(input).map(entry => entry.message.encode()) }
+
+test "lines may come in any order, and a gap is what none of them fills" {
+  input = "5 end\n2 start\n4 stop\n1 lot 7\n"
+  expect pooled(input) == ["1 lot 7", "2 start", "4 stop", "5 end"]
+  expect parse(input).filter_map(entry => entry.lost_before) == [Span { first: 3, last: 3 }]
+}
+
 test "a message is never applied twice" {
-  expect parse("1-3 tick 3\n{each(1..=3)} tick\n") fails BadLine {
-    line_number: 2,
-    problem: :out_of_order,
+  expect pooled("1 tick\n1 tick 1\n01-1  tick\n") == ["1 tick"]
+  expect pooled("1 start 55.5\n1 start 55.50\n") == ["1 start 55.50"]
+  expect pooled("1 lot 7 price=9 grade=A\n1 lot 7 grade=A price=9.0\n")
+    == ["1 lot 7 grade=A price=9.00"]
+  expect pooled("1-3 tick 3\n1-3 tick 3\n") == ["1-3 tick 3"]
+}
+
+const different_messages: List<Text> = [
+  "lot 7 grade=A", "lot 7 grade=B", "lot 8 grade=A", "start", "start 60", "start 60.01", "tick",
+  "tick 2", "stop", "stop anna", "stop Anna", "take 1", "take 2", "void 1", "void 2", "end",
+]
+
+test "copies that differ are a conflict" {
+  for one in different_messages {
+    for other in different_messages.filter(words => words != one) {
+      expect parse("5 {one}\n5 {other}\n") fails Conflict { reason: :copies_differ, .. }
+    }
   }
+
+  expect parse("1-3 tick 3\n1-3 tick 4\n") fails Conflict { reason: :copies_differ, .. }
 }
 
 expect parse("").is_empty()
 expect parse("\u{feff}1 start\n") == parse("1 start\n")
-expect parse("1 stop anna\n2 take 1") fails BadLine { line_number: 2, problem: :cut_short }
-expect parse([0xff, '\n']) fails BadLine { line_number: 1, problem: :not_utf8 }
+
+expect parse("1 stop anna\n2 take 1") fails BadLine {
+  place: Place { line_number: 2, .. },
+  problem: :cut_short,
+}
+
+expect parse([0xff, '\n']) fails BadLine { place: Place { line_number: 1, .. }, problem: :not_utf8 }

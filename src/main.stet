@@ -3,12 +3,14 @@ import cli
 import io
 import ./auction
 import ./catch_up { CatchUp }
+import ./conflict { Conflict }
 import ./feed
 import ./gap { Gap }
 import ./lot { Lot, gaps_in }
 import ./message { Span }
 import ./notes
-import ./problem { BadLine }
+import ./problem { BadLine, Place }
+import ./recording { Line }
 import ./stops
 
 // Decodes the feed of a falling-price fish auction clock. Reads standard input if there's no FILE.
@@ -93,6 +95,18 @@ fn run(command: Command) -> Outcome {
   }
 }
 
+fn describe_place(place: Place) -> Text { "line {place.line_number}" }
+
+fn describe_line(line: Line) -> Text {
+  span = line.message.span
+  "{if span.size() == 1 { "message" } else { "messages" }} {span} ({describe_place(line.place)})"
+}
+
+fn describe_conflict(found: Conflict) -> Text {
+  (one, other) = (describe_line(found.one), describe_line(found.other))
+  "conflict between {one} and {other}: {found.reason.message}"
+}
+
 fn warn(text: Str) { io.print_error("fishclock: {text}") }
 
 // Returns an exit code if the output couldn't be written. Even a closed pipe doesn't end the
@@ -112,7 +126,8 @@ fn main() -> u8 {
   outcome = run(command) catch e {
     warn(match e {
       io.Error(error) => "{error}"
-      BadLine(bad) => "line {bad.line_number}: {bad.problem.message}"
+      BadLine(bad) => "{describe_place(bad.place)}: {bad.problem.message}"
+      Conflict(found) => describe_conflict(found)
       catch_up.Unavailable(reason) => reason.message
       notes.TooMuchMoney(_) => "a buyer's total is too large to work out"
     })

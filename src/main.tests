@@ -455,3 +455,18 @@ test "the warnings are the same whether or not the output is read" (
     }
   })
 }
+
+test "a resent message settles a sale, even from below the end" with scenarios {
+  with_tool(() => {
+    expect notes_after("2 start, 4 stop anna, 5 take 4, 6 end, 3 tick 12, 5 take 4")
+      == CommandResult { stdout: anna_billed }
+  })
+}
+
+test "a conflict gives its message and both lines, even after --at" with scenarios {
+  command = each("notes", "stops", "catch-up --at 2")
+  with_tool(() => {
+    expect run_command(command, input: "{morning}5 take 3\n")
+      == refused("conflict between message 5 (line 5) and message 5 (line 22): the copies differ")
+  })
+}

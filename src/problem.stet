@@ -3,7 +3,6 @@
 pub table Problem  | message: Str {
   not_utf8         | "the line isn't UTF-8"
   cut_short        | "the last line has no line ending, so it may have been cut short"
-  out_of_order     | "message numbers must rise"
   bad_numbering    | "expected a message number from 1 up, or a range such as 3-9 before a tick"
   bad_message      | "expected lot N [FIELD=VALUE...], start [PRICE], tick [N], stop [BUYER], take N, void N or end"
   bad_number       | "expected a whole number from 1 up"
@@ -26,4 +25,7 @@ pub table Problem  | message: Str {
   after_end        | "no message can come after the end"
 }
 
-pub data BadLine { line_number: Int, problem: Problem }
+// `file` counts the recordings from 0, in the order that they were given.
+pub data Place { file: Size = 0, line_number: Int }
+
+pub data BadLine { place: Place, problem: Problem }
