@@ -13,22 +13,30 @@ import ./problem { BadLine, Place }
 import ./recording { Line }
 import ./stops
 
-// Decodes the feed of a falling-price fish auction clock. Reads standard input if there's no FILE.
+// Decodes the feed of a falling-price fish auction clock. Pools the messages of every FILE into
+// one feed, or reads standard input if there's none.
 type Command =
   | notes(Source)   // print each buyer's sale note
   | stops(Source)   // print the price and the remaining boxes at every stop
   | catch_up(Join)  // print the messages that a display needs to join in the middle of a lot
 
-data Source { file: cli.File? }
+data Source { files: List<cli.File> }
 
 data Join {
-  file: cli.File?,
+  files: List<cli.File>,
   at: message.Number?,  // join just after message N, and not at the end of the feed
 }
 
 Command is cli.Cli
-Source is cli.Cli { file as "FILE" }
-Join is cli.Cli { file as "FILE", at as "--at N" }
+Source is cli.Cli { files as "FILE" }
+Join is cli.Cli { files as "FILE", at as "--at N" }
+
+fn Command.files(self) -> [cli.File] {
+  match self {
+    :notes(source) | :stops(source) => source.files
+    :catch_up(join) => join.files
+  }
+}
 
 const exit_messages_lost: u8 = 1
 const exit_refused: u8 = 2
@@ -61,12 +69,19 @@ fn no_end_after(entries: [feed.Entry]) -> message.Number? {
   if last.message.signal is :end { none } else { last.message.span.last }
 }
 
-fn read_feed(file: cli.File?) -> List<feed.Entry> {
-  feed.parse(io.reader_or_stdin(file?.path()).read_all())
+fn read_feed(files: [cli.File]) -> List<feed.Entry> {
+  if files.is_empty() { return feed.parse(io.stdin().read_all()) }
+
+  var lines = List<Line>()
+  for index, file in files {
+    lines.append(recording.parse(io.reader(file.path()).read_all(), index))
+  }
+
+  feed.pool(lines)
 }
 
 fn report_on<E>(source: Source, report: fn([Lot]) -> Text fails E) -> Outcome {
-  entries = read_feed(source.file)
+  entries = read_feed(source.files)
   lots = auction.decode(entries)
   var losses = describe_losses(gaps_in(lots))
   if entries.last() is some(last) and last.message.signal is :stop(_) {
@@ -89,21 +104,25 @@ fn run(command: Command) -> Outcome {
     :notes(source) => report_on(source, notes.report)
     :stops(source) => report_on(source, stops.report)
     :catch_up(join) => {
-      replay = CatchUp(read_feed(join.file), join.at)
+      replay = CatchUp(read_feed(join.files), join.at)
       Outcome { output: replay.encode(), losses: describe_losses(replay.gaps) }
     }
   }
 }
 
-fn describe_place(place: Place) -> Text { "line {place.line_number}" }
-
-fn describe_line(line: Line) -> Text {
-  span = line.message.span
-  "{if span.size() == 1 { "message" } else { "messages" }} {span} ({describe_place(line.place)})"
+fn describe_place(place: Place, files: [cli.File]) -> Text {
+  line = "line {place.line_number}"
+  if files.size > 1 { "{files[place.file]}, {line}" } else { line }
 }
 
-fn describe_conflict(found: Conflict) -> Text {
-  (one, other) = (describe_line(found.one), describe_line(found.other))
+fn describe_line(line: Line, files: [cli.File]) -> Text {
+  span = line.message.span
+  noun = if span.size() == 1 { "message" } else { "messages" }
+  "{noun} {span} ({describe_place(line.place, files)})"
+}
+
+fn describe_conflict(found: Conflict, files: [cli.File]) -> Text {
+  (one, other) = (describe_line(found.one, files), describe_line(found.other, files))
   "conflict between {one} and {other}: {found.reason.message}"
 }
 
@@ -126,8 +145,8 @@ fn main() -> u8 {
   outcome = run(command) catch e {
     warn(match e {
       io.Error(error) => "{error}"
-      BadLine(bad) => "{describe_place(bad.place)}: {bad.problem.message}"
-      Conflict(found) => describe_conflict(found)
+      BadLine(bad) => "{describe_place(bad.place, command.files())}: {bad.problem.message}"
+      Conflict(found) => describe_conflict(found, command.files())
       catch_up.Unavailable(reason) => reason.message
       notes.TooMuchMoney(_) => "a buyer's total is too large to work out"
     })

@@ -470,3 +470,63 @@ test "a conflict gives its message and both lines, even after --at" with scenari
       == refused("conflict between message 5 (line 5) and message 5 (line 22): the copies differ")
   })
 }
+
+const first_lot = "1 lot 7 species=cod grade=A vessel=Tern boxes=10 price=60.00 step=0.25"
+
+// Writes a recording of these messages, which have commas between them.
+fn record(name: Str, messages: Str) { write_file(name, "{messages.replace(", ", "\n")}\n") }
+
+test "a second recording supplies what the first one lost" with scenarios {
+  stdout = """
+    Sale note for anna
+    sale  lot  species  grade  vessel  boxes  price  amount  status
+       4    7  cod      A      Tern        4  57.00       -  void
+    Total due: 0.00
+
+    """
+  with_tool(() => {
+    record("office", "{first_lot}, 2 start, 4 stop anna, 5 take 4, 7 end")
+    record("quay", "3 tick 12, 4 stop anna, 6 void 4")
+    write_file("empty", "")
+    expect run_command("notes office quay") == CommandResult { stdout }
+    expect run_command("notes quay empty office quay") == CommandResult { stdout }
+  })
+}
+
+test "a catch-up is made from the pooled feed" with scenarios {
+  stdout = """
+    2 lot 8 species=hake grade=A vessel=Tern boxes=10 price=60.00 step=0.25
+    3 start
+    4-6 tick 6
+
+    """
+  with_tool(() => {
+    record("office", "2 lot 8 species=hake, 3 start, 4 tick, 6 tick 2, 7 stop anna")
+    record("resent", "5 tick 3, {first_lot}")
+    expect run_command("catch-up office resent --at 6") == CommandResult { stdout }
+  })
+}
+
+test "a conflict between recordings names both files" with scenarios {
+  places = "message 5 (office, line 5) and message 5 (quay, line 2)"
+  with_tool(() => {
+    record("office", "{first_lot}, {sale_to_anna}, 6 end")
+    record("quay", "4 stop anna, 5 take 3")
+    expect run_command("notes office quay")
+      == refused("conflict between {places}: the copies differ")
+  })
+}
+
+test "one bad file refuses them all, and is named" with scenarios {
+  command = "{each("notes", "stops", "catch-up")} {each("morning quay", "quay morning")}"
+  with_tool(() => {
+    expect run_command(command) == refused("\"quay\": no such file or folder")
+    record("quay", "# resent, 5 take none")
+    expect run_command(command) == refused("quay, line 2: expected a whole number from 1 up")
+    write_file("quay", "5 take 4")
+    expect run_command(command)
+      == refused("quay, line 1: the last line has no line ending, so it may have been cut short")
+    record("quay", "\u{feff}5 take 4, 22 lot 9")
+    expect run_command(command) == refused("quay, line 2: no message can come after the end")
+  })
+}
