@@ -1,4 +1,5 @@
 // Decodes a whole feed into lots.
+import ./copies { check_unchanged }
 import ./description { Description }
 import ./feed { Entry }
 import ./gap { Gap }
@@ -56,7 +57,7 @@ pub fn decode(entries: [Entry]) -> List<Lot> {
       fail BadLine { place: entry.place, problem: :after_end }
     }
 
-    auction.apply(entry, ahead[index]) catch problem {
+    auction.apply(entry, ahead[index]) catch Problem(problem) {
       fail BadLine { place: entry.place, problem }
     }
   }
@@ -103,6 +104,7 @@ fn Auction.apply(edit self, entry: Entry, outlook: Outlook) {
   @current.hear(span.first, signal)
   if signal is :lot(number, changes) {
     if @last_lot_heard is some(last) and number <= last { fail Problem.lot_out_of_order }
+    check_unchanged(entry.copies, changes, @current.description)
     @last_lot_heard = number
     @move_to(Lot(span.first, number, @current.description.changed_by(changes)))
   }

@@ -36,29 +36,37 @@ test "a buyer's stop at the end of the feed is kept" {
   expect sales_after("2 start, 3 stop anna").map(sale => (sale.number, sale.boxes)) == [(3, none)]
 }
 
-table Contradiction | messages: Str                              | problem: Problem {
-  early_tick        | "2 tick"                                   | :expected_round
-  second_take       | "2 start, 3 stop anna, 4 take 1, 5 take 1" | :expected_round
-  early_lot         | "2 start, 3 lot 8"                         | :expected_stop
-  second_stop       | "2 start, 3 stop anna, 4 stop bram"        | :expected_take
-  below_zero        | "2 start, 3 tick 240, 4 tick"              | :below_zero
-  oversold          | "2 start, 3 stop anna, 4 take 11"          | :oversold
+table Contradiction | messages: Str                               | problem: Problem {
+  early_tick        | "2 tick"                                    | :expected_round
+  second_take       | "2 start, 3 stop anna, 4 take 1, 5 take 1"  | :expected_round
+  early_lot         | "2 start, 3 lot 8"                          | :expected_stop
+  second_stop       | "2 start, 3 stop anna, 4 stop bram"         | :expected_take
+  below_zero        | "2 start, 3 tick 240, 4 tick"               | :below_zero
+  oversold          | "2 start, 3 stop anna, 4 take 11"           | :oversold
   after_lost_take   | "2 start, 3 stop anna, 5 start, 6 stop bram, 7 take 10" | :oversold
   sold_out          | "2 start, 3 stop anna, 4 take 10, 5 start, 6 stop bram" | :oversold
   late_void         | "2 start, 3 stop anna, 4 take 1, 5 lot 8, 6 void 3" | :no_such_sale
-  void_of_start     | "5 void 2"                                 | :no_such_sale
-  void_of_take      | "5 void 4"                                 | :no_such_sale
-  lost_sale_twice   | "5 void 3, 6 void 3"                       | :voided_twice
-  lost_sales_touch  | "8 void 3, 9 void 4"                       | :no_such_sale
-  lost_sales_near   | "8 void 6, 9 void 4"                       | :no_such_sale
-  short_gap         | "3 take 1"                                 | :gap_too_short
-  lot_across_gap    | "5 lot 6"                                  | :lot_out_of_order
-  same_lot          | "2 lot 7"                                  | :lot_out_of_order
-  end_in_round      | "2 start, 3 end"                           | :expected_stop
-  end_before_take   | "2 start, 3 stop anna, 4 end"              | :expected_take
-  second_end        | "2 end, 3 end"                             | :after_end
-  lot_after_end     | "2 end, 3 lot 8"                           | :after_end
-  gap_after_end     | "2 end, 4 take 1"                          | :after_end
+  void_of_start     | "5 void 2"                                  | :no_such_sale
+  void_of_take      | "5 void 4"                                  | :no_such_sale
+  lost_sale_twice   | "5 void 3, 6 void 3"                        | :voided_twice
+  lost_sales_touch  | "8 void 3, 9 void 4"                        | :no_such_sale
+  lost_sales_near   | "8 void 6, 9 void 4"                        | :no_such_sale
+  short_gap         | "3 take 1"                                  | :gap_too_short
+  lot_across_gap    | "5 lot 6"                                   | :lot_out_of_order
+  same_lot          | "2 lot 7"                                   | :lot_out_of_order
+  new_species       | "2 lot 8, 2 lot 8 species=hake"             | :changed_field
+  new_grade         | "2 lot 8, 2 lot 8 grade=B"                  | :changed_field
+  new_vessel        | "2 lot 8, 2 lot 8 vessel=Gull"              | :changed_field
+  new_boxes         | "2 lot 8, 2 lot 8 boxes=9"                  | :changed_field
+  new_price         | "2 lot 8, 2 lot 8 grade=A, 2 lot 8 price=9" | :changed_field
+  new_step          | "2 lot 8 boxes=9, 2 lot 8 boxes=9 step=1"   | :changed_field
+  new_after_gap     | "5 lot 8, 5 lot 8 grade=B"                  | :changed_field
+  new_once_settled  | "3 lot 9, 3 lot 9 grade=B, 4 lot 10, 4 lot 10 grade=A" | :changed_field
+  end_in_round      | "2 start, 3 end"                            | :expected_stop
+  end_before_take   | "2 start, 3 stop anna, 4 end"               | :expected_take
+  second_end        | "2 end, 3 end"                              | :after_end
+  lot_after_end     | "2 end, 3 lot 8"                            | :after_end
+  gap_after_end     | "2 end, 4 take 1"                           | :after_end
   stray_lot         | "3 start, 4 stop anna, 5 take 11, 6 end, 7 lot 8" | :after_end
 }
 
@@ -102,6 +110,17 @@ test "a gap hides no lot if a void reaches back across it" {
   lots = lots_after("2 start, 3 stop anna, 4 take 4, 7 void 3")
   expect lots.size == 1
   expect lots[0].stock.balance() == Balance { sold: 0, remaining: 10 }
+}
+
+test "a copy may give a field that the lot inherits, or that isn't known" {
+  expect lots_after("2 lot 8, 2 lot 8 grade=A price=60.00") == lots_after("2 lot 8")
+  expect lots_after("3 lot 9, 3 lot 9 grade=B, 4 lot 10").map(lot => lot.description.grade)
+    == ["A", none, "B", "B"]
+}
+
+test "copies of the first lot may give its fields between them" {
+  halves = "1 lot 7 species=cod grade=A vessel=Tern\n1 lot 7 boxes=10 price=60 step=0.25\n"
+  expect decode(feed.parse(halves)) == lots_after("")
 }
 
 fn expect_true_lot(real: TrueLot, lot: Lot) {

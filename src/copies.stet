@@ -1,15 +1,51 @@
 // Makes one message of all the lines that have its number.
 import ./conflict { Conflict }
-import ./message { Message }
+import ./description { Description }
+import ./message { Message, Signal }
+import ./problem { BadLine }
 import ./recording { Line }
+
+// A display's log describes its first lot in full, so copies of a lot may give different fields.
+fn agree(one: Signal, other: Signal) -> Bool {
+  if (one, other) is (:lot(number, fields), :lot(other_number, other_fields)) {
+    number == other_number and fields.agrees_with(other_fields)
+  } else {
+    one == other
+  }
+}
+
+fn fields_of(signal: Signal) -> Description {
+  if signal is :lot(_, fields) { fields } else { Description {} }
+}
 
 pub fn combine(copies: [Line]) -> Message {
   require not copies.is_empty()
 
-  one = copies[0]
+  var pooled = copies[0].message
   for other in copies[1..] {
-    if other.message != one.message { fail Conflict { one, other, reason: :copies_differ } }
+    signal = other.message.signal
+    if not agree(pooled.signal, signal) {
+      one = copies.first_where(line => not agree(line.message.signal, signal))
+        else panic("all that the pooled message says comes from a copy")
+      fail Conflict { one, other, reason: :copies_differ }
+    }
+
+    if pooled.signal is :lot(number, fields) {
+      pooled.signal = :lot(number, fields.changed_by(fields_of(signal)))
+    }
   }
 
-  one.message
+  pooled
+}
+
+// A field that any copy leaves out didn't change, so no other copy may give it a new value.
+pub fn check_unchanged(copies: [Line], pooled: Description, inherited: Description) {
+  for one in copies {
+    implied = inherited.changed_by(fields_of(one.message.signal))
+    if implied.agrees_with(pooled) { continue }
+
+    other = copies.first_where(line => not implied.agrees_with(fields_of(line.message.signal)))
+      else panic("all that the pooled message says comes from a copy")
+    fail BadLine { place: other.place, problem: :changed_field }
+  }
 }

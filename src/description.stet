@@ -44,6 +44,20 @@ pub fn Description.changed_by(self, changes: Description) -> Description {
   }
 }
 
+fn differ<T: Equal>(one: T?, other: T?) -> Bool {
+  one is not none and other is not none and one != other
+}
+
+// Whether each field that both give has the same value.
+pub fn Description.agrees_with(self, other: Description) -> Bool {
+  not differ(@species, other.species)
+    and not differ(@grade, other.grade)
+    and not differ(@vessel, other.vessel)
+    and not differ(@boxes, other.boxes)
+    and not differ(@price, other.price)
+    and not differ(@step, other.step)
+}
+
 test "a lot keeps what it doesn't mention, and what wasn't known stays unknown" {
   before = Description { species: "cod", boxes: 10, price: 60.00 }
   now = before.changed_by(Description { boxes: 6, grade: "B" })

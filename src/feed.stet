@@ -5,7 +5,14 @@ import ./message { Message, Span }
 import ./problem { Place }
 import ./recording { Line }
 
-pub data Entry { place: Place, message: Message, lost_before: Span? }
+pub data Entry {
+  place: Place,
+  message: Message,
+  lost_before: Span?,
+  // Only the decoder knows what a lot inherits, so it gets the copies if they give different
+  // fields.
+  copies: List<Line>,
+}
 
 // Whether the entry comes after message `previous`, and gives just the numbers between as lost.
 spec fn follows(previous: Int, entry: Entry) -> Bool {
@@ -43,7 +50,8 @@ pub fn pool(take lines: List<Line>) -> List<Entry> {
     }
 
     lost_before = gap_between(entries, heard.span)
-    entries.push(Entry { place: same_span[0].place, message: heard, lost_before })
+    copies: List<Line> = if same_span.all(line => line.message == heard) { [] } else { same_span }
+    entries.push(Entry { place: same_span[0].place, message: heard, lost_before, copies })
   }
 
   entries

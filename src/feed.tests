@@ -23,6 +23,14 @@ test "gaps are found, even before the first message" {
 
 fn pooled(input: Str) -> List<Text> { parse(input).map(entry => entry.message.encode()) }
 
+fn lines_in_conflict(input: Str) -> (Int, Int)? {
+  _ = parse(input) catch Conflict(found) {
+    return (found.one.place.line_number, found.other.place.line_number)
+  }
+
+  none
+}
+
 test "lines may come in any order, and a gap is what none of them fills" {
   input = "5 end\n2 start\n4 stop\n1 lot 7\n"
   expect pooled(input) == ["1 lot 7", "2 start", "4 stop", "5 end"]
@@ -50,6 +58,17 @@ test "copies that differ are a conflict" {
   }
 
   expect parse("1-3 tick 3\n1-3 tick 4\n") fails Conflict { reason: :copies_differ, .. }
+}
+
+test "a pooled lot has every field that any copy gives" {
+  expect pooled("4 lot 8 boxes=6 step=1\n4 lot 8\n4 lot 8 grade=B boxes=6\n")
+    == ["4 lot 8 grade=B boxes=6 step=1.00"]
+}
+
+test "a conflict over a field names the two copies that give it" {
+  field = each("species", "grade", "vessel", "boxes", "price", "step")
+  input = "4 lot 8\n4 lot 8 {field}=1\n4 lot 8\n4 lot 8 {field}=2\n"
+  expect lines_in_conflict(input) == (2, 4)
 }
 
 expect parse("").is_empty()

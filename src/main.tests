@@ -530,3 +530,15 @@ test "one bad file refuses them all, and is named" with scenarios {
     expect run_command(command) == refused("quay, line 2: no message can come after the end")
   })
 }
+
+test "a copy that changes an inherited field is a contradiction, and no conflict" with scenarios {
+  files = each("office display", "display office")
+  reason = "the lot changes a field that another copy of this message leaves unchanged"
+  with_tool(() => {
+    record("office", "{first_lot}, 2 lot 8, 3 start, 4 stop anna, 5 take 4, 6 end")
+    record("display", "2 lot 8 price=70")
+    expect run_command("notes {files}") == refused("display, line 1: {reason}")
+    expect run_command("catch-up {files} --at 2") == refused("display, line 1: {reason}")
+    expect run_command("catch-up {files} --at 1") == CommandResult { stdout: "{first_lot}\n" }
+  })
+}

@@ -17,6 +17,7 @@ pub table Problem  | message: Str {
   voided_twice     | "that sale is already void"
   no_first_lot     | "message 1 must be a lot with species, grade, vessel, boxes, price and step"
   lot_out_of_order | "lot numbers must rise"
+  changed_field    | "the lot changes a field that another copy of this message leaves unchanged"
   expected_round   | "the clock isn't running, so expected lot, start, void or end"
   expected_stop    | "the clock is running, so expected tick or stop"
   expected_take    | "a buyer has stopped the clock, so expected take"
