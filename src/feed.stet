@@ -1,8 +1,8 @@
 // Pools recorded lines into one feed, and finds the gaps in its numbering.
-import ./conflict { Conflict }
 import ./copies { combine }
 import ./message { Message, Span }
 import ./problem { Place }
+import ./ranges { Nesting }
 import ./recording { Line }
 
 pub data Entry {
@@ -40,13 +40,17 @@ pub fn parse(input: [u8]) -> List<Entry> {
 pub fn pool(take lines: List<Line>) -> List<Entry> {
   claim if succeeds { accounts_for_every_number(result) }
 
+  // This brings copies together, and puts a range after all that is inside it.
   lines.sort_by(line => (line.message.span.last, -line.message.span.first))
-  var entries = List<Entry>()
+  var entries = List<Entry>(), nesting = Nesting()
   for same_span in lines.chunks_by(line => line.message.span) {
     heard = combine(same_span)
-    if entries.last() is some(last) and last.message.span.last >= heard.span.first {
-      one = Line { place: last.place, message: last.message }
-      fail Conflict { one, other: same_span[0], reason: :ranges_overlap }
+    is_covered = nesting.add(same_span[0])
+    if is_covered { continue }
+
+    // A range that is only partly covered takes the place of what's inside it.
+    while entries.last() is some(last) and last.message.span.last >= heard.span.first {
+      _ = entries.pop()
     }
 
     lost_before = gap_between(entries, heard.span)

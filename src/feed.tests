@@ -1,3 +1,4 @@
+import ./conflict { Conflict }
 import ./problem { BadLine }
 
 test "blank lines and comments are skipped, and still counted" {
@@ -69,6 +70,45 @@ test "a conflict over a field names the two copies that give it" {
   field = each("species", "grade", "vessel", "boxes", "price", "step")
   input = "4 lot 8\n4 lot 8 {field}=1\n4 lot 8\n4 lot 8 {field}=2\n"
   expect lines_in_conflict(input) == (2, 4)
+}
+
+// The messages have commas between them.
+fn kept_of(messages: Str) -> Text { pooled("{messages.replace(", ", "\n")}\n").join(", ") }
+
+test kept_of {
+  "3-4 tick 6, 4 tick 5, 3 tick"               => "3 tick, 4 tick 5"
+  "3-5 tick 6, 3 tick, 5 tick 4"               => "3-5 tick 6"
+  "3-6 tick 9, 3-4 tick 5, 5-6 tick 4, 5 tick" => "3-4 tick 5, 5-6 tick 4"
+  "3-6 tick 9, 3-4 tick 5, 3 tick, 4 tick 4"   => "3-6 tick 9"
+  "2 start, 3-5 tick 3, 4 tick, 6 stop"        => "2 start, 3-5 tick 3, 6 stop"
+}
+
+table Clash       | messages: Str                                    | reason: conflict.Reason | lines: (Int, Int) {
+  too_few         | "3-4 tick 6, 3 tick, 4 tick 4"                   | :wrong_count            | (1, 3)
+  too_many        | "3-4 tick 6, 3 tick, 4 tick 6"                   | :wrong_count            | (1, 3)
+  none_left       | "3-5 tick 6, 3 tick 5"                           | :wrong_count            | (1, 2)
+  inner_range     | "1-9 tick 99, 3-4 tick 2, 3 tick 2"              | :wrong_count            | (2, 3)
+  inner_copies    | "1-9 tick 99, 3 tick, 3 tick 2"                  | :copies_differ          | (2, 3)
+  start_inside    | "3-5 tick 6, 3 start"                            | :not_a_tick             | (1, 2)
+  end_inside      | "3-5 tick 6, 5 end"                              | :not_a_tick             | (1, 2)
+  overlap         | "5-7 tick 3, 3-5 tick 3"                         | :ranges_overlap         | (1, 2)
+  inner_overlap   | "4-5 tick 2, 3-4 tick 2, 3-5 tick 3"             | :ranges_overlap         | (1, 2)
+  covered_overlap | "4-5 tick 2, 3-4 tick 2, 3 tick, 4 tick, 5 tick" | :ranges_overlap         | (1, 2)
+}
+
+test "what doesn't fit inside a range is a conflict" {
+  case = each(Clash.all)
+  input = "{case.messages.replace(", ", "\n")}\n"
+  expect lines_in_conflict(input) == case.lines
+  _ = parse(input) catch Conflict(found) { expect found.reason == case.reason }
+}
+
+test "ranges may have the largest numbers and counts" {
+  most = Int.max_value()
+  expect kept_of("1-{most} tick {most}, {most} tick") == "1-{most} tick {most}"
+  expect kept_of(
+    "1-3 tick {most}, 1 tick {most - 2}, 2 tick {most}, 3 tick {most}"
+  ) fails Conflict { reason: :wrong_count, .. }
 }
 
 expect parse("").is_empty()

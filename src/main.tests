@@ -542,3 +542,31 @@ test "a copy that changes an inherited field is a contradiction, and no conflict
     expect run_command("catch-up {files} --at 1") == CommandResult { stdout: "{first_lot}\n" }
   })
 }
+
+test "a display's log settles a lot and a price" with scenarios {
+  stdout = """
+    Sale note for bram
+    sale  lot  species  grade  vessel  boxes  price  amount  status
+       8    9  hake     B      Gull        5  38.50  192.50  confirmed
+    Total due: 192.50
+
+    """
+  rest = "4 start, 5 tick, 7 tick 2, 8 stop bram, 9 take 5, 10 end"
+  lot = "3 lot 9 species=hake grade=B vessel=Gull boxes=6 price=40.00 step=0.25"
+  with_tool(() => {
+    record("office", "{first_lot}, 3 lot 9 boxes=6, {rest}")
+    record("display", "{lot}, 4 start, 5-7 tick 6, 8 stop bram")
+    expect run_command("notes office display")
+      == CommandResult { exit_code: 1, stdout, stderr: "fishclock: message 2 was lost\n" }
+  })
+}
+
+test "a range must leave a tick for each number that wasn't heard" with scenarios {
+  places = "messages 3-5 (display, line 3) and message 5 (office, line 4)"
+  with_tool(() => {
+    record("office", "{first_lot}, 2 start, 3 tick 4, 5 tick 2, 6 stop, 7 end")
+    record("display", "{first_lot}, 2 start, 3-5 tick 6")
+    expect run_command("stops office display")
+      == refused("conflict between {places}: the ticks inside the range don't fit its count")
+  })
+}
