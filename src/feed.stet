@@ -65,3 +65,7 @@ fn gap_between(entries: [Entry], next: Span) -> Span? {
   previous: Int = entries.last()?.message.span.last else 0
   if next.first == previous + 1 { none } else { Span { first: previous + 1, last: next.first - 1 } }
 }
+
+pub fn encode(entries: [Entry]) -> Text {
+  entries.map(entry => "{entry.message.encode()}\n").join("")
+}

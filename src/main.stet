@@ -19,6 +19,7 @@ type Command =
   | notes(Source)   // print each buyer's sale note
   | stops(Source)   // print the price and the remaining boxes at every stop
   | catch_up(Join)  // print the messages that a display needs to join in the middle of a lot
+  | merge(Source)   // print the pooled feed, for the archive
 
 data Source { files: List<cli.File> }
 
@@ -33,7 +34,7 @@ Join is cli.Cli { files as "FILE", at as "--at N" }
 
 fn Command.files(self) -> [cli.File] {
   match self {
-    :notes(source) | :stops(source) => source.files
+    :notes(source) | :stops(source) | :merge(source) => source.files
     :catch_up(join) => join.files
   }
 }
@@ -80,7 +81,7 @@ fn read_feed(files: [cli.File]) -> List<feed.Entry> {
   feed.pool(lines)
 }
 
-fn report_on<E>(source: Source, report: fn([Lot]) -> Text fails E) -> Outcome {
+fn report_on<E>(source: Source, report: fn([feed.Entry], [Lot]) -> Text fails E) -> Outcome {
   entries = read_feed(source.files)
   lots = auction.decode(entries)
   var losses = describe_losses(gaps_in(lots))
@@ -89,7 +90,7 @@ fn report_on<E>(source: Source, report: fn([Lot]) -> Text fails E) -> Outcome {
   }
 
   Outcome {
-    output: report(lots),
+    output: report(entries, lots),
     losses,
     late_start: late_start(lots),
     no_end_after: no_end_after(entries),
@@ -101,8 +102,9 @@ fn run(command: Command) -> Outcome {
   claim io.print_error never called
 
   match command {
-    :notes(source) => report_on(source, notes.report)
-    :stops(source) => report_on(source, stops.report)
+    :notes(source) => report_on(source, (_, lots) => notes.report(lots))
+    :stops(source) => report_on(source, (_, lots) => stops.report(lots))
+    :merge(source) => report_on(source, (entries, _) => feed.encode(entries))
     :catch_up(join) => {
       replay = CatchUp(read_feed(join.files), join.at)
       Outcome { output: replay.encode(), losses: describe_losses(replay.gaps) }

@@ -267,7 +267,7 @@ test "a report has no warning just if its feed is empty or whole, wherever that 
   with_tool(() => {
     for heard in [truth.numbers(), truth.numbers_heard(outages)] {
       for count in 0..=heard.size {
-        for command in ["notes", "stops"] {
+        for command in ["notes", "stops", "merge"] {
           expect_warning_unless_whole(Witness(truth, heard[..count]), command)
         }
       }
@@ -447,7 +447,7 @@ test "the warnings are the same whether or not the output is read" (
 ) with scenarios {
   with_tool(() => {
     write_file("feed", after_outages(actions, outages, has_end).feed())
-    for command in ["notes feed", "stops feed", "catch-up feed"] {
+    for command in ["notes feed", "stops feed", "catch-up feed", "merge feed"] {
       process = start_command(command)
       process.close_output()
       expect process.wait_for_exit(1m) is not none
@@ -464,7 +464,7 @@ test "a resent message settles a sale, even from below the end" with scenarios {
 }
 
 test "a conflict gives its message and both lines, even after --at" with scenarios {
-  command = each("notes", "stops", "catch-up --at 2")
+  command = each("notes", "stops", "merge", "catch-up --at 2")
   with_tool(() => {
     expect run_command(command, input: "{morning}5 take 3\n")
       == refused("conflict between message 5 (line 5) and message 5 (line 22): the copies differ")
@@ -518,7 +518,7 @@ test "a conflict between recordings names both files" with scenarios {
 }
 
 test "one bad file refuses them all, and is named" with scenarios {
-  command = "{each("notes", "stops", "catch-up")} {each("morning quay", "quay morning")}"
+  command = "{each("notes", "stops", "merge", "catch-up")} {each("morning quay", "quay morning")}"
   with_tool(() => {
     expect run_command(command) == refused("\"quay\": no such file or folder")
     record("quay", "# resent, 5 take none")
@@ -568,5 +568,51 @@ test "a range must leave a tick for each number that wasn't heard" with scenario
     record("display", "{first_lot}, 2 start, 3-5 tick 6")
     expect run_command("stops office display")
       == refused("conflict between {places}: the ticks inside the range don't fit its count")
+  })
+}
+
+test "merge prints each message once, in order, and joins no ticks" with scenarios {
+  stdout = """
+    {first_lot}
+    2 start 55.50
+    3 tick
+    4 tick 5
+    5 stop anna
+    6 take 4
+    7 lot 8 grade=B boxes=6
+    9 end
+
+    """
+  lot = "1 lot 7 step=0.25 price=60 boxes=10 vessel=Tern grade=A species=cod"
+  rest = "2 start 55.5, 4 tick 5, 3 tick 1, , 7 lot 8 boxes=6 grade=B, 9 end"
+  with_tool(() => {
+    record("display", "{first_lot}, 2 start 55.50, 3-4 tick 6, 5 stop anna, 6 take 4")
+    record("office", "# the office's recorder, {lot}, {rest}")
+    expect run_command("merge display office")
+      == CommandResult { exit_code: 1, stdout, stderr: "fishclock: message 8 was lost\n" }
+  })
+}
+
+test "merge keeps a display's fields, and a range that isn't covered" with scenarios {
+  lot = "2 lot 8 species=hake grade=A vessel=Tern boxes=10 price=60.00 step=0.25"
+  stdout = "{first_lot}\n{lot}\n3 start\n4-6 tick 4\n7 stop\n"
+  with_tool(() => {
+    record("office", "{first_lot}, 2 lot 8 species=hake, 3 start, 5 tick 2, 7 stop")
+    record("display", "{lot}, 3 start, 4-6 tick 4")
+    expect run_command("merge office display")
+      == CommandResult { stdout, stderr: no_end_warning(7) }
+  })
+}
+
+test "merge warns and refuses just as stops does" with scenarios {
+  too_dear = morning.replace("60.00", "90000000000000000.00")
+  with_tool(() => {
+    for input in ["", "1 end\n", joining_at_17, morning_without(20, 21), too_dear] {
+      expect run_command("merge", input: input)
+        == CommandResult { ..run_command("stops", input: input), stdout: input }
+    }
+
+    expect run_command("merge", input: morning.replace("take 5", "take 7"))
+      == refused("line 15: the lot has too few boxes left for this sale")
   })
 }
