@@ -1,6 +1,8 @@
 // These tests run the real main on a simulated machine.
+import random
 import server/scenarios { CommandResult, run_command, start_command, write_file }
-import ./harbor { Action, Harbor, Outage, unpadded }
+import ./harbor { Action, Harbor, Outage, as_feed, unpadded }
+import ./recorders { Recorder }
 import ./witness { Silence, Witness, after_outages }
 
 const morning: Str = embed "../examples/morning.feed"
@@ -614,5 +616,55 @@ test "merge warns and refuses just as stops does" with scenarios {
 
     expect run_command("merge", input: morning.replace("take 5", "take 7"))
       == refused("line 15: the lot has too few boxes left for this sale")
+  })
+}
+
+// Shuffles the lines into the files x, y and z. Each goes in once or twice.
+fn scatter(lines: [Text], seed: u64) {
+  var rng = random.new(seed), files: List<List<Text>> = [[], [], []]
+  for line in lines {
+    for _ in 0..rng.between(1, 2) { files[rng.below(3)].push(line) }
+  }
+
+  for index, name in ["x", "y", "z"] {
+    rng.shuffle(edit files[index])
+    write_file(name, as_feed(files[index]))
+  }
+}
+
+test "recordings that hold every message between them give the whole feed's notes" (
+  actions: List<Action>,
+  has_end: Bool,
+  seed: u64,
+) with scenarios {
+  lines = Harbor(actions, has_end).lines
+  with_tool(() => {
+    scatter(lines, seed)
+    expect run_command("notes x y z") == run_command("notes", input: as_feed(lines))
+  })
+}
+
+test "neither order, nor repeats, nor merging first changes an answer" (
+  actions: [Action; 5],
+  has_end: Bool,
+  recorders: [Recorder; 3],
+  at: u8,
+  seed: u64,
+) with scenarios {
+  truth = Harbor(actions, has_end)
+  lines = recorders.flat_map(recorder => recorder.lines(truth))
+  join = "catch-up --at {1 + Int(at) % truth.lines.size}"
+  with_tool(() => {
+    scatter(lines, seed)
+    archive = run_command("merge x y z")
+    expect archive == CommandResult { ..run_command("stops x y z"), stdout: archive.stdout }
+    for command in ["notes", "stops", "merge", "catch-up", join] {
+      in_order = run_command(command, input: as_feed(lines))
+      shuffled = run_command("{command} z x y z")
+      expect (shuffled.exit_code, shuffled.stdout) == (in_order.exit_code, in_order.stdout)
+      if archive.exit_code != 2 {
+        expect run_command(command, input: archive.stdout) == shuffled
+      }
+    }
   })
 }
