@@ -65,3 +65,37 @@ awk -v lot="$lot" 'BEGIN {
 
 with_losses stops
 test "$(grep -c ' void ' out)" -eq 200000
+
+# Two shuffled recordings of the million messages, each of which lost some that the other heard.
+shuffled_without() {
+  awk -v lost="$1" 'BEGIN { srand(lost) }
+    NR % 1000 != lost { other = 1 + int(rand() * ++n); line[n] = line[other]; line[other] = $0 }
+    END { for (i = 1; i <= n; i++) print line[i] }' many_lots
+}
+
+shuffled_without 1 > office
+shuffled_without 2 > quay
+"$PROGRAM" merge office quay > out
+cmp out many_lots
+for command in notes stops catch-up; do
+  "$PROGRAM" "$command" many_lots > expected
+  "$PROGRAM" "$command" quay office > out
+  cmp expected out
+done
+
+# The logs of 300,000 displays, one joining at each tick of a round. So each range is inside the next,
+# and the lot has as many copies.
+awk -v lot="$lot" 'BEGIN {
+  print lot
+  print "2 lot 2"
+  print "3 start 3000.00"
+  for (i = 1; i <= 300000; i++) print 3 + i, "tick"
+}' > long_round
+awk -v fields="${lot#1 lot 1 }" 'BEGIN {
+  for (i = 1; i <= 300000; i++) {
+    print "2 lot 2", fields
+    print "4-" (3 + i), "tick", i
+  }
+}' > displays
+"$PROGRAM" merge displays long_round > out 2> err
+sed "2s/$/ ${lot#1 lot 1 }/" long_round | cmp - out
