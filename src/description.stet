@@ -50,6 +50,9 @@ fn differ<T: Equal>(one: T?, other: T?) -> Bool {
 
 // Whether each field that both give has the same value.
 pub fn Description.agrees_with(self, other: Description) -> Bool {
+  // Pooling two descriptions involves no choice just if they agree.
+  claim result == (@changed_by(other) == other.changed_by(self))
+
   not differ(@species, other.species)
     and not differ(@grade, other.grade)
     and not differ(@vessel, other.vessel)

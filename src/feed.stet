@@ -40,6 +40,13 @@ pub fn parse(input: [u8]) -> List<Entry> {
 pub fn pool(take lines: List<Line>) -> List<Entry> {
   claim if succeeds { accounts_for_every_number(result) }
 
+  // No message is made up. What a pooled lot says is claimed by `combine`.
+  claim if succeeds {
+    every entry in result {
+      entry.message.signal is :lot(_, _) or any line in old lines { line.message == entry.message }
+    }
+  }
+
   // This brings copies together, and puts a range after all that is inside it.
   lines.sort_by(line => (line.message.span.last, -line.message.span.first))
   var entries = List<Entry>(), nesting = Nesting()

@@ -23,8 +23,24 @@ pub fn Nesting.add(edit self, line: read Line) -> Bool {
   is_covered
 }
 
+spec fn ticks_in(line: Line) -> Int {
+  if line.message.signal is :tick(count) { count } else { 0 }
+}
+
 // `parts` are the messages that overlap the range, and don't overlap each other.
 fn is_covered_by(range: Line, parts: [read Line]) -> Bool {
+  spec unheard = range.message.span.size() - parts.sum(part => part.message.span.size())
+  spec spare = ticks_in(range) - parts.sum(part => ticks_in(part))
+  spec fits = (if unheard == 0 { spare == 0 } else { spare >= unheard }) and every part in parts {
+    part.message.signal is :tick(_) and part.message.span.first >= range.message.span.first
+  }
+
+  // Whichever of the range and its parts is kept, no tick is gained or lost, and no other message
+  // is dropped.
+  claim if succeeds and range.message.signal is :tick(_) and not parts.is_empty() {
+    fits and result == (unheard == 0)
+  }
+
   :tick(count) = range.message.signal else return false
   var ticks_left: Int = count, numbers_left: Int = range.message.span.size()
   for part in parts {
