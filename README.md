@@ -3,12 +3,13 @@
 Decodes the feed of a falling-price fish auction clock. It works out each price from the clock's
 ticks, carries unsold boxes into the next round, and marks what lost messages leave in doubt.
 
-Build it with `stet release -o out/fishclock`. Each command reads a file, or else standard input, to
-its end before it prints.
+Build it with `stet release -o out/fishclock`. Each command reads any number of files, or else
+standard input, to the end before it prints.
 
     out/fishclock notes examples/morning.feed            # each buyer's sale note
     out/fishclock stops examples/morning.feed            # the price and the boxes at every stop
     out/fishclock catch-up examples/morning.feed --at 8  # for a display that joins after message 8
+    out/fishclock merge office.feed quay.feed            # several recordings as one, for the archive
 
 Here a tick is lost on the way:
 
@@ -27,12 +28,13 @@ Here a tick is lost on the way:
     fishclock: message 3 was lost
 
 It exits with 0 if it found no loss, and with 1 if it printed its output but messages are missing.
-With 2 it prints only the reason: a bad command line, or a feed that can't be read, is malformed or
-contradicts itself. With 3 the output couldn't be written.
+With 2 it prints only the reason: a bad command line, or a feed that can't be read, is malformed,
+has copies in conflict or contradicts itself. With 3 the output couldn't be written.
 
 ## The feed
 Each line is a message number and a message, and ends with a line ending. Numbers count up from 1,
-so a skipped number is a lost message. Blank lines, and lines that begin with `#`, are ignored.
+so a number that no line has is a lost message. Blank lines, and lines that begin with `#`, are
+ignored.
 
 | Message | When | Meaning |
 |-|-|-|
@@ -42,7 +44,7 @@ so a skipped number is a lost message. Blank lines, and lines that begin with `#
 | `stop [BUYER]` | in a round | Stops the clock. With no buyer, nothing is sold. |
 | `take N` | after a buyer's stop | The buyer takes N boxes. |
 | `void N` | between rounds | Cancels the sale in this lot whose stop was message N. |
-| `end` | between rounds | Closes the feed. No message can come after it. |
+| `end` | between rounds | Closes the feed. No message can have a higher number. |
 
 A lot's fields are `species`, `grade`, `vessel`, `boxes`, `price` (for a box) and `step`. The first
 lot gives them all, and later lots only those that changed. Names are single words.
@@ -51,6 +53,31 @@ lot gives them all, and later lots only those that changed. Names are single wor
 of ticks merged: `7-8 tick 6` stands for messages 7 and 8. A display reads it, and goes on with the
 feed from the next number. Without `--at`, it reaches to the feed's last message. If it reaches an
 `end`, that is its last line.
+
+## Several recordings
+Hand over all that you have: other recorders' files, displays' logs and resent messages. They're
+pooled by number into one feed, so lines may repeat and come in any order. Gaps, contradictions, a
+late beginning, `end` and `--at` are judged on the pooled feed, so a file may hold just `3 tick 12`.
+An unreadable file, or a malformed or cut-short line in any file, refuses them all.
+
+Copies of a message count once. They're compared by what they say, so `tick` is `tick 1` and `55.5`
+is `55.50`, but a bare `start` never matches one with a price. Copies that differ are a conflict,
+which is refused even if it comes after `--at`:
+
+    fishclock: conflict between message 5 (office, line 5) and message 5 (quay, line 2): the copies differ
+
+A display's log begins with a catch-up, which says some things differently:
+- **Copies of a lot** need the same lot number, and the same value for each field that both give. The
+  pooled message has every field that any copy gives. A field that any copy leaves out didn't change,
+  so it's a contradiction if another gives it a value other than the one it's known to inherit.
+- **A range of ticks** may have single ticks or narrower ranges inside it. If those cover all of its
+  numbers, they must add up to its count, and they're kept in its place. Otherwise they must leave a
+  tick for each number that's not covered, and the range is kept in their place. Counts that don't
+  fit, or another kind of message inside a range, are a conflict.
+
+**`merge`** prints the pooled feed: each message once, in order, spelled as `catch-up` spells it. It
+joins no ticks, fills in no inherited fields, and leaves lost numbers skipped. Its warnings, refusals
+and exit codes are those of `stops`. Given its output, every command answers as it does for the files.
 
 ## Lost messages
 The messages on either side of a gap, and its length, limit what it can have held. Whatever that
@@ -70,10 +97,16 @@ To treat a garbled line as lost, delete it. If no message follows it, that leave
 
 ## Limits
 **A feed without `end` can't show what came after its last message.** A sale that was voided there
-stays confirmed, and the exit code can still be 0. So unless the feed is empty, `notes` and `stops`
-give this as their last warning. `catch-up` doesn't, since a display joins during the auction.
+stays confirmed, and the exit code can still be 0. So unless the feed is empty, `notes`, `stops` and
+`merge` give this as their last warning. `catch-up` doesn't, since a display joins during the auction.
 
     fishclock: the feed has no end, so messages after 5 may be missing
+
+**Two ranges that overlap, with neither inside the other, are always a conflict.** That holds for
+`3-5 tick 3` and `5-7 tick 3` even if single ticks show that both are right. Leave one of them out.
+
+**A display's log doesn't settle the lots before its own,** even where another copy shows that a field
+didn't change.
 
 **Some doubts are needless.** The decoder uses only what "Lost messages" lists. It doesn't reason
 from prices or boxes, so a lost take stays unknown even if only one box was left. Nor does it learn
@@ -92,8 +125,16 @@ The proofs are about one step at a time: one message, one gap, one total. That t
 the right report for a whole feed is only tested.
 
 Proved:
-- Each number up to the last message that was read is either heard once or falls in a gap. That
-  every line is read, and every gap is acted on, is only tested.
+- Each number up to the pooled feed's last message is either in that feed once or falls in a gap.
+  Each of its messages, other than a lot, is just what some line said. That every line is read and
+  pooled, and every gap is acted on, is only tested.
+- If a message's copies are accepted, the pooled message says all that each of them does, and has no
+  field that none gave. Gathering the copies is only tested.
+- A lot's copies pass the check on inherited fields exactly when each, filled in with what the lot is
+  known to inherit, agrees with the pooled message. That the check is made is only tested.
+- If a range is accepted, the messages inside it are ticks, which add up to its count if they cover
+  it, and otherwise leave a tick for each other number. Finding those messages, and accepting all
+  that fit, is only tested.
 - A round's price is its starting price less one step for each tick, and is never below zero. A sale
   records the round that its buyer stopped.
 - A lot accepts a start, tick, stop or take exactly when it comes in its turn, a known price doesn't
@@ -127,7 +168,13 @@ Only tested:
 - That `notes` and `stops` give no warning only if the feed is empty, or was heard from 1 to its
   `end`, and that a feed with its `end` never bills a voided sale, whatever was lost.
 - That a display which catches up at any point decodes the rest as if it had listened all along.
-- That the command doesn't panic on damaged input, and copes with a million messages.
+- That order and repeats change no output or exit code, that recordings which hold every message
+  give the whole feed's notes, and that `merge`'s output gives the same answers as its files.
+- That once the feed has its `end`, another recording never changes a confirmed sale, even if it's
+  mistaken (src/recorders.tests).
+- Which ticks and ranges are kept, against a slow model (src/ranges.tests).
+- That the command doesn't panic on damaged input, and copes with two shuffled recordings of a
+  million messages.
 
 Checked at run time:
 - Prices, amounts and totals have to fit in 64 bits as cents, or the feed is refused.
