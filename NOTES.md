@@ -1,9 +1,9 @@
 # Notes
 
 ## Open questions
-- **Should the archive remember that a copy left a field out?** It can't, since `merge` prints a lot
-  message once, with every field that any copy gives. So a recording that turns up later may
-  contradict the original files, and yet be accepted beside their archive.
+- **Should a note at the counter say when a lost message may hide one of the buyer's sales?** A sale
+  whose stop was lost is on no named buyer's note. So `notes --buyer` can print "No purchases." for
+  someone who did buy, and only the warning and exit code 1 tell the clerk to check first.
 
 ## Rules that must always hold
 1. I pay the round's starting price less one step for each tick, to the cent, and never below zero.
@@ -29,9 +29,13 @@
     on my note as it was, or the files are refused.
 15. Copies that differ are refused as a conflict. The program never chooses between them.
 16. Given the output of `merge`, every command answers as it does for the files themselves.
+17. With `notes --buyer`, my sales and my total are the same as on my note in the full printout.
+18. What `notes --buyer` prints for me never has another buyer's name in it.
+19. `--buyer` with a name that a feed could hold changes no warning, refusal or exit code.
 
-The owner has accepted two limits, which README.md gives under "Limits". A needless doubt is an
-exception to rule 7, and a contradiction that a gap hides is one to rules 2 and 9.
+The owner has accepted three limits, which README.md gives under "Limits". A needless doubt is an
+exception to rule 7, and a contradiction that a gap hides is one to rules 2 and 9. The archive needn't
+remember that a copy left a field out, so rule 16 doesn't cover recordings that are added later.
 
 ## Other rules
 - Boxes left when the next lot opens stay unsold.
@@ -62,3 +66,7 @@ exception to rule 7, and a contradiction that a gap hides is one to rules 2 and 
 - If the ticks inside a range don't fit its count, the conflict names the range, and the tick at
   which the count stops fitting.
 - Copies of message 1 may each leave fields out, so long as they give all six between them.
+- `notes --buyer` is refused if anyone's total is too large to work out, even another buyer's.
+- `--buyer` takes the next argument as the name, even if it begins with a dash. If the option is
+  given twice, the last one counts.
+- A note names its lots' species, grade and vessel, even if one is spelled like another buyer.
