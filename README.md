@@ -108,6 +108,11 @@ stays confirmed, and the exit code can still be 0. So unless the feed is empty, 
 **A display's log doesn't settle the lots before its own,** even where another copy shows that a field
 didn't change.
 
+**The archive doesn't remember that a copy left a field out.** `merge` prints a lot message once, with
+every field that any copy gives. So a recording that turns up later may contradict the original
+files, and yet be accepted beside their archive. Keep the original recordings if more may turn up,
+and pool the new ones with those.
+
 **Some doubts are needless.** The decoder uses only what "Lost messages" lists. It doesn't reason
 from prices or boxes, so a lost take stays unknown even if only one box was left. Nor does it learn
 from the void of a lost sale: after `4 take 2`, `8 void 6` shows that 5-7 were a start, a stop and a
