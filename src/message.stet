@@ -95,9 +95,13 @@ fn parse_price(word: Str) -> Price {
   Price.of(amount) else fail Problem.bad_price
 }
 
-// Reports print ? for what isn't known, so it can't be a name.
+// A name is one word. Reports print ? for what isn't known, so that can't be a name.
+pub fn is_name(text: Str) -> Bool {
+  text is not "" | "?" and not text.chars.any(char => char == ' ' or char.is_unsafe_to_print())
+}
+
 fn parse_name(word: Str) -> Text {
-  if word is "" | "?" or word.chars.any(char => char.is_unsafe_to_print()) { fail Problem.bad_name }
+  if not is_name(word) { fail Problem.bad_name }
   word
 }
 

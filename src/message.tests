@@ -38,6 +38,21 @@ test "a name is safe to print" {
   expect parse("1 lot 1 vessel={each("", "?", "a\u{1b}[2J")}") fails :bad_name
 }
 
+fn can_stop_the_clock(buyer: Str) -> Bool {
+  message = parse("1 stop {buyer}") catch _ { return false }
+  message.signal == :stop(buyer)
+}
+
+test "a name is just what a stop can give as its buyer" (text: Text) {
+  expect is_name(text) == can_stop_the_clock(text)
+  for code in 0..256 {
+    char = Char(u8(code))
+    for name in ["{char}", "{char}a", "a{char}", "a{char}b"] {
+      expect is_name(name) == can_stop_the_clock(name)
+    }
+  }
+}
+
 expect parse("3-5 tick") fails :too_few_ticks
 expect parse("1 lot 1 step=0") fails :bad_step
 expect parse("1 lot 1 colour=red") fails :unknown_field
