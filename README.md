@@ -6,10 +6,11 @@ ticks, carries unsold boxes into the next round, and marks what lost messages le
 Build it with `stet release -o out/fishclock`. Each command reads any number of files, or else
 standard input, to the end before it prints.
 
-    out/fishclock notes examples/morning.feed            # each buyer's sale note
-    out/fishclock stops examples/morning.feed            # the price and the boxes at every stop
-    out/fishclock catch-up examples/morning.feed --at 8  # for a display that joins after message 8
-    out/fishclock merge office.feed quay.feed            # several recordings as one, for the archive
+    out/fishclock notes examples/morning.feed               # each buyer's sale note
+    out/fishclock notes examples/morning.feed --buyer anna  # just one, for the counter
+    out/fishclock stops examples/morning.feed               # the price and the boxes at every stop
+    out/fishclock catch-up examples/morning.feed --at 8     # for a display that joins after message 8
+    out/fishclock merge office.feed quay.feed               # several recordings as one, for the archive
 
 Here a tick is lost on the way:
 
@@ -30,6 +31,20 @@ Here a tick is lost on the way:
 It exits with 0 if it found no loss, and with 1 if it printed its output but messages are missing.
 With 2 it prints only the reason: a bad command line, or a feed that can't be read, is malformed,
 has copies in conflict or contradicts itself. With 3 the output couldn't be written.
+
+## One buyer's note
+`notes --buyer NAME` prints just that buyer's note, as it is in the full printout. NAME must match the
+feed's spelling exactly, so `anna` is neither `Anna` nor `annabel`. A name that no feed could hold,
+such as `?`, an empty one or one with a space, is a bad command line. A buyer whose sales were all
+voided gets the usual table, and one with no sales gets this:
+
+    Sale note for cees
+    No purchases.
+    Total due: 0.00
+
+The whole feed is still checked, so the warnings, refusals and exit codes are those of `notes`. A sale
+whose stop was lost is on no named buyer's note. So if messages were lost, even a buyer with
+"No purchases." may have bought something.
 
 ## The feed
 Each line is a message number and a message, and ends with a line ending. Numbers count up from 1,

@@ -16,12 +16,21 @@ import ./stops
 // Decodes the feed of a falling-price fish auction clock. Pools the messages of every FILE into
 // one feed, or reads standard input if there's none.
 type Command =
-  | notes(Source)   // print each buyer's sale note
+  | notes(Counter)  // print each buyer's sale note
   | stops(Source)   // print the price and the remaining boxes at every stop
   | catch_up(Join)  // print the messages that a display needs to join in the middle of a lot
   | merge(Source)   // print the pooled feed, for the archive
 
 data Source { files: List<cli.File> }
+
+// A name in the feed may begin with a dash. The rule is on the record, since a narrowed AnyText
+// doesn't accept one.
+data Counter {
+  files: List<cli.File>,
+  buyer: cli.AnyText?,  // print only this buyer's note
+}
+  where if buyer is some(name) { message.is_name(name.text()) } else { true },
+    "--buyer must be one word, other than ?, with no control characters"
 
 data Join {
   files: List<cli.File>,
@@ -30,11 +39,13 @@ data Join {
 
 Command is cli.Cli
 Source is cli.Cli { files as "FILE" }
+Counter is cli.Cli { files as "FILE", buyer as "--buyer NAME" }
 Join is cli.Cli { files as "FILE", at as "--at N" }
 
 fn Command.files(self) -> [cli.File] {
   match self {
-    :notes(source) | :stops(source) | :merge(source) => source.files
+    :notes(counter) => counter.files
+    :stops(source) | :merge(source) => source.files
     :catch_up(join) => join.files
   }
 }
@@ -81,8 +92,8 @@ fn read_feed(files: [cli.File]) -> List<feed.Entry> {
   feed.pool(lines)
 }
 
-fn report_on<E>(source: Source, report: fn([feed.Entry], [Lot]) -> Text fails E) -> Outcome {
-  entries = read_feed(source.files)
+fn report_on<E>(files: [cli.File], report: fn([feed.Entry], [Lot]) -> Text fails E) -> Outcome {
+  entries = read_feed(files)
   lots = auction.decode(entries)
   var losses = describe_losses(gaps_in(lots))
   if entries.last() is some(last) and last.message.signal is :stop(_) {
@@ -102,9 +113,12 @@ fn run(command: Command) -> Outcome {
   claim io.print_error never called
 
   match command {
-    :notes(source) => report_on(source, (_, lots) => notes.report(lots))
-    :stops(source) => report_on(source, (_, lots) => stops.report(lots))
-    :merge(source) => report_on(source, (entries, _) => feed.encode(entries))
+    :notes(Counter { files, buyer: none }) => report_on(files, (_, lots) => notes.report(lots))
+    :notes(Counter { files, buyer: some(buyer) }) => {
+      report_on(files, (_, lots) => notes.report_for(lots, buyer.text()))
+    }
+    :stops(source) => report_on(source.files, (_, lots) => stops.report(lots))
+    :merge(source) => report_on(source.files, (entries, _) => feed.encode(entries))
     :catch_up(join) => {
       replay = CatchUp(read_feed(join.files), join.at)
       Outcome { output: replay.encode(), losses: describe_losses(replay.gaps) }

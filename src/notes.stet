@@ -90,14 +90,20 @@ fn Item.row(self) -> List<Text> {
   ]
 }
 
-fn note(buyer: Text?, items: [Item]) -> Text {
+fn purchases(items: [Item]) -> Text {
+  if items.is_empty() { return "No purchases.\n" }
+
   var rows: List<List<Text>> = [
     ["sale", "lot", "species", "grade", "vessel", "boxes", "price", "amount", "status"],
   ]
   for item in items { rows.push(item.row()) }
 
+  unicode.format_table(rows, [:right, :right, :left, :left, :left, :right, :right, :right])
+}
+
+fn note(buyer: Text?, items: [Item]) -> Text {
   var text = "Sale note for {buyer else "an unknown buyer"}\n"
-  text += unicode.format_table(rows, [:right, :right, :left, :left, :left, :right, :right, :right])
+  text += purchases(items)
   text += "Total due: {total_due(items)}"
   unresolved = items.count(item => item.status() == :unresolved)
   if unresolved > 0 {
@@ -153,4 +159,14 @@ pub fn report(lots: [Lot]) -> Text {
   var buyers = by_buyer.keys()
   buyers.sort_by(buyer => (buyer is none, buyer else ""))
   buyers.map(buyer => note(buyer, by_buyer[buyer])).join("\n")
+}
+
+// One buyer's note, even if they bought nothing.
+pub fn report_for(lots: [Lot], buyer: Text) -> Text {
+  by_buyer = items_by_buyer(lots)
+
+  // Anyone's total that's too large refuses the feed, as it does for the full report.
+  for _, items in by_buyer { _ = total_due(items) }
+
+  note(buyer, by_buyer.get(buyer) else [])
 }

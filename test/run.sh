@@ -30,6 +30,14 @@ expect_exit 0 "$PROGRAM" notes feed
 expect_text out 'Total due: 228.00'
 cp out expected
 
+expect_exit 0 "$PROGRAM" notes --buyer anna feed
+diff expected out
+
+# No feed can hold a name that isn't UTF-8.
+expect_exit 2 "$PROGRAM" notes --buyer "$(printf 'ann\345')" feed
+expect_text err '--buyer must be one word'
+test ! -s out
+
 # A display that joins after message 4 ends up with the same notes.
 expect_exit 0 "$PROGRAM" catch-up --at 4 feed
 { cat out; tail -n 2 feed; } > joined
