@@ -4,7 +4,7 @@
 type Small = Int where 0 <= it <= 3
 
 // Two of these differ only in case, and the order of their bytes isn't the alphabet's.
-const buyers: List<Text> = ["anna", "Bram", "Anna", "Åse"]
+pub const buyers: List<Text> = ["anna", "Bram", "Anna", "Åse"]
 
 pub data Changes {
   species: Small? = none,

@@ -793,3 +793,46 @@ test "anyone's amount or total that doesn't fit refuses my note" with scenarios 
       == refused("a buyer's total is too large to work out")
   })
 }
+
+// What the clerk would cut out of the full printout.
+fn cut_out_note(printout: Str, buyer: Str) -> Text? {
+  for lines in printout.lines().split_where(line => line.is_empty()) {
+    if lines.first() == "Sale note for {buyer}" { return lines.join("\n") + "\n" }
+  }
+
+  none
+}
+
+test "--buyer gives my note from the full printout, warns or refuses alike, and names no rival" (
+  actions: [Action; 8],
+  has_end: Bool,
+  recorders: [Recorder; 3],
+  seed: u64,
+) with scenarios {
+  truth = Harbor(actions, has_end)
+  with_tool(() => {
+    scatter(recorders.flat_map(recorder => recorder.lines(truth)), seed)
+    full = run_command("notes x y z")
+    for buyer in harbor.buyers {
+      mine = run_command("notes --buyer {buyer} x y z")
+      if full.exit_code == 2 {
+        expect mine == full
+      } else {
+        stdout = cut_out_note(full.stdout, buyer)
+          else "Sale note for {buyer}\nNo purchases.\nTotal due: 0.00\n"
+        expect mine == CommandResult { ..full, stdout }
+      }
+
+      for rival in harbor.buyers.filter(other => other != buyer) {
+        expect not mine.stdout.contains(rival) and not mine.stderr.contains(rival)
+      }
+    }
+  })
+}
+
+test "my note keeps a vessel that is spelled like another buyer" with scenarios {
+  with_tool(() => {
+    record("office", "{first_lot}, {sale_to_anna}, 6 start, 7 stop Tern, 8 take 1, 9 end")
+    expect run_command("notes --buyer anna office") == CommandResult { stdout: anna_billed }
+  })
+}

@@ -114,6 +114,23 @@ test "the notes say just what can be known after any loss from a short auction" 
   for_every_loss(each(short_auctions), witness => expect_exact_notes(witness))
 }
 
+test "one buyer's note says just what can be known of their own sales" (
+  actions: List<Action>,
+  outages: List<Outage>,
+) {
+  witness = after_outages(actions, outages, has_end: each(false, true))
+  lots = auction.decode(feed.parse(witness.feed()))
+  for buyer in harbor.buyers {
+    sales = witness.sales().filter(sale => sale.buyer == buyer and witness.heard.has(sale.number))
+    printed = report_for(lots, buyer)
+    if sales.is_empty() {
+      expect printed == "Sale note for {buyer}\nNo purchases.\nTotal due: 0.00\n"
+    } else {
+      expect unpadded(printed) == unpadded(expected_note(witness, buyer, sales))
+    }
+  }
+}
+
 // This goes by what really happened, and not by the rules for what a gap can hold.
 fn expect_no_void_billed(witness: Witness) {
   lots = auction.decode(feed.parse(witness.feed()))
