@@ -176,6 +176,10 @@ Proved:
 - Each decoded sale is gathered once, under its own buyer, with its own lot's description.
 - A note's total is price times boxes over its confirmed sales. A sale is confirmed exactly when
   its buyer and all else on its line are known, and it's neither void nor marked as possibly void.
+- The note for `--buyer` is made from just that buyer's name and all of their decoded sales, so
+  nobody else's can affect it. If they have any, the very same note is among those made for the full
+  printout. Both are refused for too much money exactly when someone's total doesn't fit. Laying a
+  note out, and getting it to the output, are only tested.
 - Merging two ticks for a catch-up drops no tick and covers up no lost message.
 
 Only tested:
@@ -187,6 +191,8 @@ Only tested:
   messages from four short ones.
 - That `notes` and `stops` give no warning only if the feed is empty, or was heard from 1 to its
   `end`, and that a feed with its `end` never bills a voided sale, whatever was lost.
+- That `--buyer` accepts just the names that a feed can hold, leaves the warnings, refusals and exit
+  codes as they are, and prints no other buyer's name, even in a warning.
 - That a display which catches up at any point decodes the rest as if it had listened all along.
 - That order and repeats change no output or exit code, that recordings which hold every message
   give the whole feed's notes, and that `merge`'s output gives the same answers as its files.

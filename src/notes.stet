@@ -90,7 +90,11 @@ fn Item.row(self) -> List<Text> {
   ]
 }
 
+spec fn total_fits(items: [Item]) -> Bool { items.sum(item => cents_owed(item)) <= Int.max_value() }
+
 fn purchases(items: [Item]) -> Text {
+  claim if total_fits(items) { succeeds }
+
   if items.is_empty() { return "No purchases.\n" }
 
   var rows: List<List<Text>> = [
@@ -102,6 +106,8 @@ fn purchases(items: [Item]) -> Text {
 }
 
 fn note(buyer: Text?, items: [Item]) -> Text {
+  claim succeeds == total_fits(items)
+
   var text = "Sale note for {buyer else "an unknown buyer"}\n"
   text += purchases(items)
   text += "Total due: {total_due(items)}"
@@ -153,16 +159,37 @@ fn items_by_buyer(lots: [Lot]) -> Map<Text?, List<Item>> {
   by_buyer
 }
 
+spec fn every_total_fits(lots: [Lot]) -> Bool {
+  every buyer: Text? { total_fits(bought_by(lots, buyer)) }
+}
+
 // One note for each buyer, in order of name. Sales whose buyer isn't known come last.
-pub fn report(lots: [Lot]) -> Text {
+fn all_notes(lots: [Lot]) -> List<Text> {
+  claim succeeds == every_total_fits(lots)
+  claim if succeeds {
+    every buyer: Text? {
+      bought_by(lots, buyer).is_empty() or result.has(note(buyer, bought_by(lots, buyer)))
+    }
+  }
+
   by_buyer = items_by_buyer(lots)
   var buyers = by_buyer.keys()
   buyers.sort_by(buyer => (buyer is none, buyer else ""))
-  buyers.map(buyer => note(buyer, by_buyer[buyer])).join("\n")
+  prove every buyer: Text? { by_buyer.has(buyer) == buyers.has(buyer) }
+  notes = buyers.map(buyer => note(buyer, by_buyer[buyer]))
+  prove every buyer in buyers { total_fits(items_of(by_buyer, buyer)) }
+  prove every buyer: Text? { total_fits(items_of(by_buyer, buyer)) } by { cases buyers.has(buyer) }
+  notes
 }
+
+pub fn report(lots: [Lot]) -> Text { all_notes(lots).join("\n") }
 
 // One buyer's note, even if they bought nothing.
 pub fn report_for(lots: [Lot], buyer: Text) -> Text {
+  // It's made from all of this buyer's sales, and nobody else's can affect it.
+  claim if succeeds { result == note(buyer, bought_by(lots, buyer)) }
+  claim succeeds == every_total_fits(lots)
+
   by_buyer = items_by_buyer(lots)
 
   // Anyone's total that's too large refuses the feed, as it does for the full report.
