@@ -20,6 +20,8 @@ awk -v lot="$lot" 'BEGIN {
 "$PROGRAM" notes many_lots > out 2> err
 test ! -s err
 test "$(grep -c '^Total due: 1800.00$' out)" -eq 1000
+"$PROGRAM" notes --buyer buyer7 many_lots > one_note
+sed -n '/^Sale note for buyer7$/,/^Total due/p' out | cmp - one_note
 "$PROGRAM" stops many_lots > out
 test "$(grep -c ' 199999$' out)" -eq 200000
 "$PROGRAM" catch-up many_lots > out
@@ -48,6 +50,10 @@ with_losses() {
 
 with_losses notes
 test "$(grep -c 'unresolved: may be void$' out)" -eq 200000
+mv err warnings
+with_losses notes --buyer buyer7
+test "$(grep -c 'unresolved: may be void$' out)" -eq 1
+cmp warnings err
 with_losses stops
 test "$(grep -c ' lost ' out)" -eq 200000
 with_losses catch-up --at 1000000
