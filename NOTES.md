@@ -4,6 +4,8 @@
 - **Should a note at the counter say when a lost message may hide one of the buyer's sales?** A sale
   whose stop was lost is on no named buyer's note. So `notes --buyer` can print "No purchases." for
   someone who did buy, and only the warning and exit code 1 tell the clerk to check first.
+- **Does rule 18 cover a vessel, species or grade that's spelled like another buyer?** We take it not
+  to. The word is printed, since it describes the lot, and hiding it would break rule 17.
 
 ## Rules that must always hold
 1. I pay the round's starting price less one step for each tick, to the cent, and never below zero.
@@ -69,4 +71,3 @@ remember that a copy left a field out, so rule 16 doesn't cover recordings that 
 - `notes --buyer` is refused if anyone's total is too large to work out, even another buyer's.
 - `--buyer` takes the next argument as the name, even if it begins with a dash. If the option is
   given twice, the last one counts.
-- A note names its lots' species, grade and vessel, even if one is spelled like another buyer.

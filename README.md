@@ -46,6 +46,8 @@ The whole feed is still checked, so the warnings, refusals and exit codes are th
 whose stop was lost is on no named buyer's note. So if messages were lost, even a buyer with
 "No purchases." may have bought something.
 
+The note names no other buyer, though a lot's vessel, species or grade may be spelled like one.
+
 ## The feed
 Each line is a message number and a message, and ends with a line ending. Numbers count up from 1,
 so a number that no line has is a lost message. Blank lines, and lines that begin with `#`, are
