@@ -143,46 +143,55 @@ these exit with 1, and aren't refused:
 - After a lost tick, the ticks that were heard go below zero. That sale is unresolved.
 
 ## What's proved and what's tested
-The proofs are about one step at a time: one message, one gap, one total. That the steps add up to
-the right report for a whole feed is only tested.
+The proofs are about one step at a time: one message, one gap, one total. It's only tested that every
+line is read, that each step is taken when it should be and is given the right messages, and that its
+answer is what gets printed. So no report is proved right as a whole.
 
-Proved:
-- Each number up to the pooled feed's last message is either in that feed once or falls in a gap.
-  Each of its messages, other than a lot, is just what some line said. That every line is read and
-  pooled, and every gap is acted on, is only tested.
-- If a message's copies are accepted, the pooled message says all that each of them does, and has no
-  field that none gave. Gathering the copies is only tested.
-- A lot's copies pass the check on inherited fields exactly when each, filled in with what the lot is
-  known to inherit, agrees with the pooled message. That the check is made is only tested.
-- If a range is accepted, the messages inside it are ticks, which add up to its count if they cover
-  it, and otherwise leave a tick for each other number. Finding those messages, and accepting all
-  that fit, is only tested.
+Proved about prices and boxes:
 - A round's price is its starting price less one step for each tick, and is never below zero. A sale
-  records the round that its buyer stopped.
-- A lot accepts a start, tick, stop or take exactly when it comes in its turn, a known price doesn't
-  go below zero, and the sales that certainly stand don't exceed the lot's total. A sale with no
-  take counts as one box. One that may be void counts as none, so a gap can hide an oversold lot.
-- Whenever a lot's sold and remaining boxes are worked out, they add up to its total.
-- Between rounds, a lot accepts a void exactly when its sale hasn't been voided, and either was heard
-  or has a number that a gap and the earlier voids left room for. It gives back just that sale's
-  boxes, and a void that was heard stays a void.
-- A lot accepts an `end` exactly between rounds, and isn't changed by it. Decoding refuses any message
-  that comes after an `end`.
-- Judging by a gap's length and the order of messages never rules out a kind that was really lost,
-  or the number of a sale that was lost whole. Each kind that it doesn't rule out really fits.
-- A gap marks its lot's standing sales as possibly void if it has room for a void, and otherwise
-  leaves them alone. A running clock's price outlives a gap exactly when just the buyer's stop was
-  lost.
-- A new lot keeps every field that its message doesn't mention, unless a lot may have been lost just
-  before it, and then it keeps none. Ruling out a lost lot by later messages is only tested.
+  gets the price at which its buyer stopped the clock.
+- A start, tick, stop or take is accepted exactly when it comes in its turn, takes no known price
+  below zero, and doesn't oversell the lot. A sale whose take was lost counts as one box. One that may
+  be void counts as none, so a gap can hide an oversold lot.
+- Whenever a lot's sold and remaining boxes are known, they add up to its total.
+- A void is accepted exactly when it comes between rounds and names a sale in this lot that isn't yet
+  void. That sale must have been heard, or have a number that a gap and the earlier voids leave room
+  for. Just that sale's boxes come back, and it stays void.
+- An `end` is accepted exactly between rounds, and changes no sale. A message after it is refused,
+  unless `catch-up --at` stops short of that message.
+
+Proved about sale notes:
 - Each decoded sale is gathered once, under its own buyer, with its own lot's description.
-- A note's total is price times boxes over its confirmed sales. A sale is confirmed exactly when
-  its buyer and all else on its line are known, and it's neither void nor marked as possibly void.
-- The note for `--buyer` is made from just that buyer's name and all of their decoded sales, so
-  nobody else's can affect it. If they have any, the very same note is among those made for the full
-  printout. Both are refused for too much money exactly when someone's total doesn't fit. Laying a
-  note out, and getting it to the output, are only tested.
-- Merging two ticks for a catch-up drops no tick and covers up no lost message.
+- A note's total is the sum of price times boxes over its confirmed sales. A sale is confirmed exactly
+  when the decoder knows its buyer and all else on its line, and it's neither void nor possibly void.
+- The note for `--buyer` is made from all the decoded sales that have that buyer's name, and no
+  others. If there are any, it's the same note that is made for the full printout. Other buyers'
+  messages still help to decide what is known about those sales.
+- With or without `--buyer`, the notes are refused for too much money exactly when someone's total
+  doesn't fit.
+
+Proved about lost messages:
+- Each number up to the pooled feed's last message is either in that feed once or falls in a gap.
+- A gap's length, and the messages on either side of it, rule out a start, a tick or any other kind of
+  message exactly when it can't fit there. They never rule out the number of a sale that was lost whole.
+- A gap with room for a void marks its lot's earlier sales as possibly void, unless they're void
+  already. No other gap does.
+- If messages are lost while the clock is running, its price stays known exactly when just the buyer's
+  stop was lost.
+- A new lot keeps every field that its message doesn't mention. But it keeps none if a lot may have
+  been lost in any gap since the last lot that was heard. Ruling that out by the next lot's number,
+  or by a void, is only tested.
+- Joining two ticks for a catch-up drops no tick and covers up no lost message.
+
+Proved about several recordings:
+- Each pooled message, other than a lot, is just what some line said.
+- If a message's copies are accepted, the pooled message says all that each of them does, and has no
+  field that none gave.
+- Copies of a lot are refused for changing a field exactly when one leaves it out, and another gives
+  it a value other than the one it's known to inherit.
+- If a range is accepted, the messages inside it are ticks. They add up to its count if they cover
+  it, and otherwise leave a tick for each other number. That every range which fits is accepted is
+  only tested.
 
 Only tested:
 - Reading a message, printing the reports and warnings, and the exit codes.
@@ -205,5 +214,5 @@ Only tested:
   million messages.
 
 Checked at run time:
-- Prices, amounts and totals have to fit in 64 bits as cents, or the feed is refused.
+- A price has to fit in 64 bits as cents, or the feed is refused. For `notes`, so do amounts and totals.
 - A lot's sales and gaps reach it in the order of their numbers. The proofs about voids rely on that.
