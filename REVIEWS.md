@@ -49,3 +49,49 @@ sample's lot" is its first line.
 9. **One bad line stops everyone's note.** That goes for a void of a sale in an earlier lot, another
    buyer's total that's too large, overlapping ranges, and the byte order mark in the middle when
    files that begin with one are joined by `cat`. Each refusal gives its reason.
+
+## 2027-01-07, second review, at 332117d: no bug found
+
+### What I tried
+- 30,000 short mornings with up to six messages lost, against a search of every way to fill the gaps
+  from a small set of messages. Every stated price, count, buyer and status held in every filling, and
+  a sale that a gap could hide always had its warning. The needless doubts that I read were README.md's kinds.
+- 5,000 mornings with up to four displays that lose messages and catch up from each other's logs.
+  Each display agreed with its source. Pooling the logs never changed a confirmed sale, and an
+  archive built one log at a time gave the same notes. The only refusals were those of case 4 below.
+- Input and output that stall for two minutes, named pipes, a terminal that hangs up, a reset socket,
+  closed streams, and signals in mid-read and mid-write. No failed read passed for a whole feed.
+- Odd file names and option spellings, UTF-16, CR line endings, trailing NULs, wide characters, a name
+  of 5,000 letters, a line of 40 MB, and the sample 100,000 times over. The largest took under 1 s.
+
+### For the owner to decide
+These are in addition to the nine above. I saw them all, and count none as a bug: each follows a stated
+rule or limit, or comes from input that the program can't tell is wrong. The worst come first.
+
+1. **A message from another morning can fill a gap, and bill a wrong price with no warning.** Pool the
+   sample, less its message 3, with a stale file that holds `3 tick 40`. Anna gets a confirmed 50.00 a
+   box, not 57.00, with exit code 0. Nothing in a feed says which morning it's from.
+2. **`merge archive late > archive` loses the archive.** The shell empties it first, and an empty file
+   among others gets no warning. With the sample as `archive` and its catch-up as `late`, lot 7 is gone,
+   with exit code 0 and only the warning of a late beginning. Should README.md say to use a new file?
+3. **Two spellings that look the same leave a sale off the note at the counter.** Put a no-break space
+   after the sample's `19 stop anna`. `--buyer anna` gives 228.00, not 469.50, with no warning and exit
+   code 0. So do Unicode's two ways of writing `Åse`. The clerk no longer sees the second note.
+4. **The program's own catch-ups can conflict, though every line is true.** Take the sample's lot,
+   `2 start`, `3 tick`, `4 tick`, `5 tick`, `6 stop anna`, `7 take 4`, `8 end`. `catch-up --at 4` writes
+   `3-4 tick 2`. From a copy that lost message 3, `--at 5` writes `4-5 tick 2`. Together they stop
+   everyone's note, even beside the whole feed. This stated limit refused 408 of my 5,000 mornings,
+   in which each listener lost one message in ten.
+5. **Adding a display's log can make a catch-up drop ticks, with no warning and exit code 0.** From
+   case 4's feed without message 5, `--at 4` ends with `3-4 tick 2`. Add a log that has `3-5 tick 3`, and
+   it ends at `2 start`. A display that goes on from message 5 then shows anna's 237.00 as unresolved.
+   This is the closest to a bug: NOTES.md gives the behavior, but not as an exception to rule 6.
+6. **A mistyped void can confirm a sale as the wrong fish at the wrong price.** In the sample, lose
+   message 16 and finish with `20 take 1`, `21 void 14`, `22 end`. Anna's haddock at 40.25 is confirmed as
+   cod at 59.25. The only warning is of the lost message. With message 16, the void is refused.
+7. **Joining recordings with another tool can hide a line that was cut short.** A file that ends in
+   `4 take 1`, cut from `4 take 12`, is refused. Through `sort -n`, or `cat` before a file that begins with
+   a blank line, it bills one box, with exit code 0. Should README.md say to name the files instead?
+8. **The void of a lost sale can leave later sales in needless doubt,** where README.md's example has
+   only an earlier one. After the sample's lot, give `5 void 3`, `6 start`, `7 stop anna`, `8 take 2`, `9 end`.
+   Messages 2-4 can't have held a lot, yet anna's 120.00 is "unresolved: lot details, price".
