@@ -836,3 +836,63 @@ test "my note keeps a vessel that is spelled like another buyer" with scenarios 
     expect run_command("notes --buyer anna office") == CommandResult { stdout: anna_billed }
   })
 }
+
+test "a note says that a sale with an unknown buyer may be missing from it" with scenarios {
+  stdout = """
+    Sale note for anna
+    sale  lot  species  grade  vessel  boxes  price  amount  status
+      19    8  haddock  A      Tern        6  40.25  241.50  confirmed
+    Total due: 241.50
+    Not final: a sale may be missing
+
+    """
+  with_tool(() => {
+    expect run_command("notes --buyer anna", input: morning_without(4, 4))
+      == CommandResult { exit_code: 1, stdout, stderr: "fishclock: message 4 was lost\n" }
+  })
+}
+
+test "a note gives every reason that it isn't final, in order" with scenarios {
+  stdout = """
+    Sale note for bram
+    No purchases found.
+    Total due: 0.00
+    Not final: the feed begins late, a sale may be missing, the feed has no end
+
+    """
+  stderr = "fishclock: the feed begins at message 16, so earlier lots aren't shown\n"
+    + "fishclock: message 19 was lost\n"
+    + no_end_warning(20)
+  with_tool(() => {
+    expect run_command("notes --buyer bram", input: "{joining_at_17}18 tick 3\n20 take 6\n")
+      == CommandResult { exit_code: 1, stdout, stderr }
+  })
+}
+
+test "a note from an empty feed isn't final" with scenarios {
+  stdout = """
+    Sale note for anna
+    No purchases found.
+    Total due: 0.00
+    Not final: the feed has no end
+
+    """
+  with_tool(() => {
+    expect run_command("notes --buyer anna", input: "") == CommandResult { stdout }
+  })
+}
+
+test "a note isn't final while a void may still come" with scenarios {
+  with_tool(() => {
+    ran = run_command("notes {each("", "--buyer bram")}", input: morning_without(11, 21))
+    expect ran.stdout.ends_with("Total due: 339.00\nNot final: the feed has no end\n")
+  })
+}
+
+test "a note is final if the sale whose buyer was lost is known to be void" with scenarios {
+  stdout = "Sale note for cees\nNo purchases.\nTotal due: 0.00\n"
+  with_tool(() => {
+    expect run_command("notes --buyer cees", input: morning_without(9, 9))
+      == CommandResult { exit_code: 1, stdout, stderr: "fishclock: message 9 was lost\n" }
+  })
+}
