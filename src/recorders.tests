@@ -109,3 +109,39 @@ test "that holds for any log or line, true or not, after any loss from a short a
     if witness.heard.has(witness.truth.lines.size) { expect_sales_to_stay(witness) }
   })
 }
+
+// This goes by what really happened, and not by the rules for when a note says that it isn't final.
+fn expect_final_notes_to_be_whole(truth: Harbor, lines: [Text]) {
+  lots = auction.decode(feed.parse(as_feed(lines)))
+  for buyer in harbor.buyers {
+    note = unpadded(notes.report_for(lots, buyer))
+    if note.any(line => line.starts_with("Not final: ")) { continue }
+
+    for sale in truth.sales.filter(sale => sale.buyer == buyer) {
+      row = note.first_where(line => line.starts_with("{sale.number} ")) else ""
+      expect if sale.is_void { not row.ends_with(" confirmed") } else { not row.is_empty() }
+    }
+  }
+}
+
+test "a note that looks final has every sale that stands, and bills none that was voided" (
+  actions: List<Action>,
+  recorders: [Recorder; 3],
+  position: u16,
+) {
+  truth = Harbor(actions, has_end: true)
+  var pooled = List<Text>()
+  for recorder in recorders.filter(recorder => recorder is not :mistaken(_, _)) {
+    lines = recorder.lines(truth)
+    expect_final_notes_to_be_whole(truth, pooled + lines.first_items(Int(position) % lines.size))
+    pooled += lines
+    expect_final_notes_to_be_whole(truth, pooled)
+  }
+}
+
+test "a note that looks final is whole after any loss from a short auction" {
+  for_every_loss(each(short_auctions), witness => {
+    lines = witness.heard.map(number => copy witness.truth.lines[number - 1])
+    expect_final_notes_to_be_whole(witness.truth, lines)
+  })
+}
