@@ -1,11 +1,7 @@
 # Notes
 
 ## Open questions
-- **Should a note at the counter say when a lost message may hide one of the buyer's sales?** A sale
-  whose stop was lost is on no named buyer's note. So `notes --buyer` can print "No purchases." for
-  someone who did buy, and only the warning and exit code 1 tell the clerk to check first.
-- **Does rule 18 cover a vessel, species or grade that's spelled like another buyer?** We take it not
-  to. The word is printed, since it describes the lot, and hiding it would break rule 17.
+None.
 
 ## Rules that must always hold
 1. I pay the round's starting price less one step for each tick, to the cent, and never below zero.
@@ -32,8 +28,11 @@
 15. Copies that differ are refused as a conflict. The program never chooses between them.
 16. Given the output of `merge`, every command answers as it does for the files themselves.
 17. With `notes --buyer`, my sales and my total are the same as on my note in the full printout.
-18. What `notes --buyer` prints for me never has another buyer's name in it.
+18. What `notes --buyer` prints for me never has another buyer's name in it. A vessel, species or
+    grade that's spelled like one is still printed, since it describes the lot.
 19. `--buyer` with a name that a feed could hold changes no warning, refusal or exit code.
+20. If my note has no "Not final" line, every sale of mine that wasn't voided is on it, whichever
+    messages were lost.
 
 The owner has accepted three limits, which README.md gives under "Limits". A needless doubt is an
 exception to rule 7, and a contradiction that a gap hides is one to rules 2 and 9. The archive needn't

@@ -32,6 +32,21 @@ It exits with 0 if it found no loss, and with 1 if it printed its output but mes
 With 2 it prints only the reason: a bad command line, or a feed that can't be read, is malformed,
 has copies in conflict or contradicts itself. With 3 the output couldn't be written.
 
+## Notes that aren't final
+If a named buyer's note may not be the whole story, a last line gives each reason that applies:
+
+    Total due: 241.50
+    Not final: the feed begins late, a sale may be missing, the feed has no end
+
+| Reason | When |
+|-|-|
+| the feed begins late | It begins after message 1 with a lot in full, as a catch-up does, and so gets that warning. |
+| a sale may be missing | A warning says that whole sales may be, or a sale that isn't known to be void has an unknown buyer. |
+| the feed has no end | There's no `end`, even if the feed is empty. More sales or a void may follow. |
+
+A note without that line has every sale of that buyer's that wasn't voided, though some may be
+unresolved. The line changes no total, warning or exit code, and the unknown buyer's note never has it.
+
 ## One buyer's note
 `notes --buyer NAME` prints just that buyer's note, as it is in the full printout. NAME must match the
 feed's spelling exactly, so `anna` is neither `Anna` nor `annabel`. A name that no feed could hold,
@@ -42,9 +57,8 @@ voided gets the usual table, and one with no sales gets this:
     No purchases.
     Total due: 0.00
 
-The whole feed is still checked, so the warnings, refusals and exit codes are those of `notes`. A sale
-whose stop was lost is on no named buyer's note. So if messages were lost, even a buyer with
-"No purchases." may have bought something.
+If that note isn't final, it says "No purchases found." instead. The whole feed is still checked, so
+the warnings, refusals and exit codes are those of `notes`.
 
 The note names no other buyer, though a lot's vessel, species or grade may be spelled like one.
 
@@ -114,8 +128,9 @@ To treat a garbled line as lost, delete it. If no message follows it, that leave
 
 ## Limits
 **A feed without `end` can't show what came after its last message.** A sale that was voided there
-stays confirmed, and the exit code can still be 0. So unless the feed is empty, `notes`, `stops` and
-`merge` give this as their last warning. `catch-up` doesn't, since a display joins during the auction.
+stays confirmed, and the exit code can still be 0. So the notes say that they aren't final, and unless
+the feed is empty, `notes`, `stops` and `merge` give this as their last warning. `catch-up` doesn't,
+since a display joins during the auction.
 
     fishclock: the feed has no end, so messages after 5 may be missing
 
@@ -169,6 +184,8 @@ Proved about sale notes:
   messages still help to decide what is known about those sales.
 - With or without `--buyer`, the notes are refused for too much money exactly when someone's total
   doesn't fit.
+- A missing sale is among the reasons that notes aren't final exactly when the decoder has recorded
+  room for a whole sale in a gap, or a sale with no buyer that isn't void.
 
 Proved about lost messages:
 - Each number up to the pooled feed's last message is either in that feed once or falls in a gap.
@@ -202,6 +219,8 @@ Only tested:
   messages from four short ones.
 - That `notes` and `stops` give no warning only if the feed is empty, or was heard from 1 to its
   `end`, and that a feed with its `end` never bills a voided sale, whatever was lost.
+- That a note with no "Not final" line has every sale that wasn't voided, and bills none that was,
+  whatever was lost, and that the line gives just the reasons that apply.
 - That `--buyer` accepts just the names that a feed can hold, leaves the warnings, refusals and exit
   codes as they are, and prints no other buyer's name, even in a warning.
 - That a display which catches up at any point decodes the rest as if it had listened all along.

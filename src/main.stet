@@ -3,10 +3,11 @@ import cli
 import io
 import ./auction
 import ./catch_up { CatchUp }
+import ./caveats { Caveats }
 import ./conflict { Conflict }
 import ./feed
 import ./gap { Gap }
-import ./lot { Lot, gaps_in }
+import ./lot { Lot, gaps_in, late_start }
 import ./message { Span }
 import ./notes
 import ./problem { BadLine, Place }
@@ -71,11 +72,6 @@ fn describe_losses(gaps: [(Span, Gap)]) -> List<Text> {
   })
 }
 
-fn late_start(lots: [Lot]) -> message.Number? {
-  event = try lots.first()?.events.first()
-  if event.what is :opened and event.message > 1 { event.message } else { none }
-}
-
 fn no_end_after(entries: [feed.Entry]) -> message.Number? {
   last = try entries.last()
   if last.message.signal is :end { none } else { last.message.span.last }
@@ -113,10 +109,13 @@ fn run(command: Command) -> Outcome {
   claim io.print_error never called
 
   match command {
-    :notes(Counter { files, buyer: none }) => report_on(files, (_, lots) => notes.report(lots))
-    :notes(Counter { files, buyer: some(buyer) }) => {
-      report_on(files, (_, lots) => notes.report_for(lots, buyer.text()))
-    }
+    :notes(counter) => report_on(counter.files, (entries, lots) => {
+      caveats = Caveats(entries, lots)
+      match counter.buyer {
+        some(name) => notes.report_for(lots, name.text(), caveats)
+        none => notes.report(lots, caveats)
+      }
+    })
     :stops(source) => report_on(source.files, (_, lots) => stops.report(lots))
     :merge(source) => report_on(source.files, (entries, _) => feed.encode(entries))
     :catch_up(join) => {

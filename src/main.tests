@@ -91,10 +91,13 @@ fn notes_after(messages: Str) -> CommandResult {
   run_command("notes", input: "{morning.lines()[0]}\n{messages.replace(", ", "\n")}\n")
 }
 
+const not_ended = "Not final: the feed has no end"
+
 test "a void that was heard stays a void after a loss" with scenarios {
   with_tool(() => {
     ran = notes_after("2 start, 3 stop anna, 4 take 2, 5 void 3, 7 lot 8")
-    expect unpadded(ran.stdout)[2..] == ["3 7 cod A Tern 2 60.00 - void", "Total due: 0.00"]
+    expect unpadded(ran.stdout)[2..]
+      == ["3 7 cod A Tern 2 60.00 - void", "Total due: 0.00", not_ended]
   })
 }
 
@@ -102,7 +105,7 @@ test "a sale stays confirmed after a gap that is too short to hold its void" wit
   with_tool(() => {
     ran = notes_after("2 start, 3 stop anna, 4 take 2, 5 start, 6 tick, 9 tick, 10 stop, 11 lot 8")
     expect unpadded(ran.stdout)[2..]
-      == ["3 7 cod A Tern 2 60.00 120.00 confirmed", "Total due: 120.00"]
+      == ["3 7 cod A Tern 2 60.00 120.00 confirmed", "Total due: 120.00", not_ended]
   })
 }
 
@@ -111,7 +114,7 @@ test "a sale stays confirmed if all that's unknown is a field that it doesn't us
   with_tool(() => {
     ran = notes_after("{lot}, 4 start 40, 5 tick, 6 stop anna, 7 take 2")
     expect unpadded(ran.stdout)[2..]
-      == ["6 9 ling B Skua 2 39.00 78.00 confirmed", "Total due: 78.00"]
+      == ["6 9 ling B Skua 2 39.00 78.00 confirmed", "Total due: 78.00", not_ended]
   })
 }
 
@@ -178,7 +181,7 @@ fn no_end_warning(last: Int) -> Text {
 test "a feed with no end is billed as it stands, with a warning" with scenarios {
   with_tool(() => {
     expect notes_after(sale_to_anna)
-      == CommandResult { stdout: anna_billed, stderr: no_end_warning(5) }
+      == CommandResult { stdout: "{anna_billed}{not_ended}\n", stderr: no_end_warning(5) }
   })
 }
 
@@ -204,10 +207,11 @@ test "a whole feed gets no warning, and blank lines and comments may follow its 
 }
 
 test "a gap before the end leaves an earlier lot's sale confirmed" with scenarios {
+  stdout = "{anna_billed}Not final: a sale may be missing\n"
   stderr = "fishclock: messages 7-9 were lost, so whole sales may be missing\n"
   with_tool(() => {
     expect notes_after("{sale_to_anna}, 6 lot 8, 10 end")
-      == CommandResult { exit_code: 1, stdout: anna_billed, stderr }
+      == CommandResult { exit_code: 1, stdout, stderr }
   })
 }
 
@@ -419,8 +423,9 @@ test "damaged input is decoded or refused, without a panic" (position: u16, new_
   var input = copy morning.bytes
   index = Int(position) % input.size
   if new_byte is some(byte) { input[index] = byte } else { input.truncate(index) }
-  lots = auction.decode(feed.parse(input)) catch _ { return }
-  _ = notes.report(lots)
+  entries = feed.parse(input) catch _ { return }
+  lots = auction.decode(entries) catch _ { return }
+  _ = notes.report(lots, Caveats(entries, lots))
   _ = stops.report(lots)
 }
 
@@ -704,7 +709,6 @@ test "a buyer with no sales gets a note, and the feed's warnings" with scenarios
   stdout = "Sale note for cees\nNo purchases.\nTotal due: 0.00\n"
   with_tool(() => {
     expect run_command("notes --buyer cees", input: morning) == CommandResult { stdout }
-    expect run_command("notes --buyer cees", input: "") == CommandResult { stdout }
     expect run_command("notes --buyer cees", input: morning_without(3, 3))
       == CommandResult { exit_code: 1, stdout, stderr: "fishclock: message 3 was lost\n" }
   })
@@ -803,6 +807,23 @@ fn cut_out_note(printout: Str, buyer: Str) -> Text? {
   none
 }
 
+// Works out the caveats from the full printout of a feed that isn't empty, and from its warnings.
+fn note_without_sales(buyer: Str, full: CommandResult) -> Text {
+  unnamed = cut_out_note(full.stdout, "an unknown buyer") else ""
+  var reasons = List<Text>()
+  if full.stderr.contains("the feed begins at") { reasons.push("the feed begins late") }
+  if full.stderr.contains("whole sales may be missing") or unnamed.contains("unresolved") {
+    reasons.push("a sale may be missing")
+  }
+
+  if full.stderr.contains("the feed has no end") { reasons.push("the feed has no end") }
+  if reasons.is_empty() {
+    return "Sale note for {buyer}\nNo purchases.\nTotal due: 0.00\n"
+  }
+
+  "Sale note for {buyer}\nNo purchases found.\nTotal due: 0.00\nNot final: {reasons.join(", ")}\n"
+}
+
 test "--buyer gives my note from the full printout, warns or refuses alike, and names no rival" (
   actions: [Action; 8],
   has_end: Bool,
@@ -818,8 +839,7 @@ test "--buyer gives my note from the full printout, warns or refuses alike, and 
       if full.exit_code == 2 {
         expect mine == full
       } else {
-        stdout = cut_out_note(full.stdout, buyer)
-          else "Sale note for {buyer}\nNo purchases.\nTotal due: 0.00\n"
+        stdout = cut_out_note(full.stdout, buyer) else note_without_sales(buyer, full)
         expect mine == CommandResult { ..full, stdout }
       }
 

@@ -1,5 +1,6 @@
 // The buyers' sale notes.
 import unicode
+import ./caveats { Caveats }
 import ./cells { cell }
 import ./description { Description }
 import ./lot { Lot }
@@ -92,10 +93,12 @@ fn Item.row(self) -> List<Text> {
 
 spec fn total_fits(items: [Item]) -> Bool { items.sum(item => cents_owed(item)) <= Int.max_value() }
 
-fn purchases(items: [Item]) -> Text {
+fn purchases(items: [Item], is_final: Bool) -> Text {
   claim if total_fits(items) { succeeds }
 
-  if items.is_empty() { return "No purchases.\n" }
+  if items.is_empty() {
+    return if is_final { "No purchases.\n" } else { "No purchases found.\n" }
+  }
 
   var rows: List<List<Text>> = [
     ["sale", "lot", "species", "grade", "vessel", "boxes", "price", "amount", "status"],
@@ -105,17 +108,19 @@ fn purchases(items: [Item]) -> Text {
   unicode.format_table(rows, [:right, :right, :left, :left, :left, :right, :right, :right])
 }
 
-fn note(buyer: Text?, items: [Item]) -> Text {
+fn note(buyer: Text?, items: [Item], caveats: Caveats) -> Text {
   claim succeeds == total_fits(items)
 
+  reasons = caveats.reasons()
   var text = "Sale note for {buyer else "an unknown buyer"}\n"
-  text += purchases(items)
+  text += purchases(items, is_final: reasons.is_empty())
   text += "Total due: {total_due(items)}"
   unresolved = items.count(item => item.status() == :unresolved)
   if unresolved > 0 {
     text += ", not counting {unresolved.with_noun("unresolved sale", "unresolved sales")}"
   }
 
+  if buyer is not none and not reasons.is_empty() { text += "\nNot final: {reasons.join(", ")}" }
   text + "\n"
 }
 
@@ -164,11 +169,11 @@ spec fn every_total_fits(lots: [Lot]) -> Bool {
 }
 
 // One note for each buyer, in order of name. Sales whose buyer isn't known come last.
-fn all_notes(lots: [Lot]) -> List<Text> {
+fn all_notes(lots: [Lot], caveats: Caveats) -> List<Text> {
   claim succeeds == every_total_fits(lots)
   claim if succeeds {
     every buyer: Text? {
-      bought_by(lots, buyer).is_empty() or result.has(note(buyer, bought_by(lots, buyer)))
+      bought_by(lots, buyer).is_empty() or result.has(note(buyer, bought_by(lots, buyer), caveats))
     }
   }
 
@@ -176,18 +181,18 @@ fn all_notes(lots: [Lot]) -> List<Text> {
   var buyers = by_buyer.keys()
   buyers.sort_by(buyer => (buyer is none, buyer else ""))
   prove every buyer: Text? { by_buyer.has(buyer) == buyers.has(buyer) }
-  notes = buyers.map(buyer => note(buyer, by_buyer[buyer]))
+  notes = buyers.map(buyer => note(buyer, by_buyer[buyer], caveats))
   prove every buyer in buyers { total_fits(items_of(by_buyer, buyer)) }
   prove every buyer: Text? { total_fits(items_of(by_buyer, buyer)) } by { cases buyers.has(buyer) }
   notes
 }
 
-pub fn report(lots: [Lot]) -> Text { all_notes(lots).join("\n") }
+pub fn report(lots: [Lot], caveats: Caveats) -> Text { all_notes(lots, caveats).join("\n") }
 
 // One buyer's note, even if they bought nothing.
-pub fn report_for(lots: [Lot], buyer: Text) -> Text {
-  // It's made from all of this buyer's sales, and nobody else's can affect it.
-  claim if succeeds { result == note(buyer, bought_by(lots, buyer)) }
+pub fn report_for(lots: [Lot], buyer: Text, caveats: Caveats) -> Text {
+  // It's made from all of this buyer's sales, and from nobody else's.
+  claim if succeeds { result == note(buyer, bought_by(lots, buyer), caveats) }
   claim succeeds == every_total_fits(lots)
 
   by_buyer = items_by_buyer(lots)
@@ -195,5 +200,5 @@ pub fn report_for(lots: [Lot], buyer: Text) -> Text {
   // Anyone's total that's too large refuses the feed, as it does for the full report.
   for _, items in by_buyer { _ = total_due(items) }
 
-  note(buyer, by_buyer.get(buyer) else [])
+  note(buyer, by_buyer.get(buyer) else [], caveats)
 }

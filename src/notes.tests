@@ -3,6 +3,13 @@ import ./feed
 import ./harbor { Action, Harbor, Outage, TrueSale, as_feed, known, money, unpadded }
 import ./witness { Witness, after_one_outage, after_outages, for_every_loss, short_auctions }
 
+fn notes_of(input: Str, buyer: Text? = none) -> Text {
+  entries = feed.parse(input)
+  lots = auction.decode(entries)
+  caveats = Caveats(entries, lots)
+  if buyer is some(name) { report_for(lots, name, caveats) } else { report(lots, caveats) }
+}
+
 fn expected_lines(truth: Harbor) -> List<Text> {
   var lines = List<Text>()
   for buyer, sales in truth.sales.sorted_by(sale => sale.buyer[..]).group_by(sale => sale.buyer) {
@@ -24,9 +31,8 @@ fn expected_lines(truth: Harbor) -> List<Text> {
 }
 
 test "the notes for a complete feed match the model auction" (actions: List<Action>) {
-  truth = Harbor(actions)
-  printed = report(auction.decode(feed.parse(as_feed(truth.lines))))
-  expect unpadded(printed) == expected_lines(truth)
+  truth = Harbor(actions, has_end: true)
+  expect unpadded(notes_of(as_feed(truth.lines))) == expected_lines(truth)
 }
 
 // What a note says about a lot, by the words of the message that gives it.
@@ -79,12 +85,24 @@ fn expected_note(witness: Witness, buyer: Str, sales: [TrueSale]) -> Text {
   }
 }
 
+// The last line of each named buyer's note, or nothing if the notes are final.
+fn expected_caveats(witness: Witness) -> Text {
+  var reasons = List<Text>()
+  if witness.begins_late() { reasons.push("the feed begins late") }
+  if witness.may_have_missed_sale() { reasons.push("a sale may be missing") }
+  if not witness.heard.any(number => witness.turn(number) == :end) {
+    reasons.push("the feed has no end")
+  }
+
+  if reasons.is_empty() { "" } else { "Not final: {reasons.join(", ")}\n" }
+}
+
 // The match is exact, so a needless doubt fails it just as a guess does.
 fn expect_exact_notes(witness: Witness) {
   var expected = List<Text>()
   named = witness.sales().filter(sale => witness.heard.has(sale.number))
   for buyer, sales in named.sorted_by(sale => sale.buyer[..]).group_by(sale => sale.buyer) {
-    expected.push(expected_note(witness, buyer, sales))
+    expected.push(expected_note(witness, buyer, sales) + expected_caveats(witness))
   }
 
   unnamed = witness.sales().filter(sale => not witness.heard.has(sale.number))
@@ -92,8 +110,7 @@ fn expect_exact_notes(witness: Witness) {
     expected.push(expected_note(witness, "an unknown buyer", unnamed))
   }
 
-  printed = report(auction.decode(feed.parse(witness.feed())))
-  expect unpadded(printed) == unpadded(expected.join("\n"))
+  expect unpadded(notes_of(witness.feed())) == unpadded(expected.join("\n"))
 }
 
 test "the notes say just what can be known after many losses" (
@@ -119,14 +136,15 @@ test "one buyer's note says just what can be known of their own sales" (
   outages: List<Outage>,
 ) {
   witness = after_outages(actions, outages, has_end: each(false, true))
-  lots = auction.decode(feed.parse(witness.feed()))
+  caveats = expected_caveats(witness)
   for buyer in harbor.buyers {
     sales = witness.sales().filter(sale => sale.buyer == buyer and witness.heard.has(sale.number))
-    printed = report_for(lots, buyer)
+    printed = notes_of(witness.feed(), buyer)
     if sales.is_empty() {
-      expect printed == "Sale note for {buyer}\nNo purchases.\nTotal due: 0.00\n"
+      nothing = if caveats.is_empty() { "No purchases." } else { "No purchases found." }
+      expect printed == "Sale note for {buyer}\n{nothing}\nTotal due: 0.00\n{caveats}"
     } else {
-      expect unpadded(printed) == unpadded(expected_note(witness, buyer, sales))
+      expect unpadded(printed) == unpadded(expected_note(witness, buyer, sales) + caveats)
     }
   }
 }

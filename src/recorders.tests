@@ -1,5 +1,6 @@
 // Recordings of the model auction, and the rules that must hold however many are pooled.
 import ./auction
+import ./caveats { Caveats }
 import ./feed
 import ./harbor { Action, Harbor, Outage, as_feed, money, unpadded }
 import ./notes
@@ -52,9 +53,10 @@ pub fn Recorder.lines(self, truth: Harbor) -> List<Text> {
 
 // Each confirmed sale, with the heading of the note that it's on, or none if the lines are refused.
 fn confirmed_by(lines: [Text]) -> List<Text>? {
-  lots = auction.decode(feed.parse(as_feed(lines))) catch _ { return none }
+  entries = feed.parse(as_feed(lines)) catch _ { return none }
+  lots = auction.decode(entries) catch _ { return none }
   var sales = List<Text>(), heading = ""
-  for line in unpadded(notes.report(lots)) {
+  for line in unpadded(notes.report(lots, Caveats(entries, lots))) {
     if line.starts_with("Sale note") { heading = line }
     if line.ends_with(" confirmed") { sales.push("{heading}: {line}") }
   }
@@ -112,9 +114,10 @@ test "that holds for any log or line, true or not, after any loss from a short a
 
 // This goes by what really happened, and not by the rules for when a note says that it isn't final.
 fn expect_final_notes_to_be_whole(truth: Harbor, lines: [Text]) {
-  lots = auction.decode(feed.parse(as_feed(lines)))
+  entries = feed.parse(as_feed(lines))
+  lots = auction.decode(entries)
   for buyer in harbor.buyers {
-    note = unpadded(notes.report_for(lots, buyer))
+    note = unpadded(notes.report_for(lots, buyer, Caveats(entries, lots)))
     if note.any(line => line.starts_with("Not final: ")) { continue }
 
     for sale in truth.sales.filter(sale => sale.buyer == buyer) {

@@ -135,6 +135,17 @@ pub fn Witness.heard_void(self, sale: Int, at: Int) -> Bool {
   @heard.any(number => number <= at and @turn(number) == :void and @named_by(number) == sale)
 }
 
+pub fn Witness.begins_late(self) -> Bool {
+  @heard.first() is some(first) and first > 1 and not @silences.any(silence => silence.first == 1)
+}
+
+// Whether a sale that may stand can be on no named buyer's note.
+pub fn Witness.may_have_missed_sale(self) -> Bool {
+  @silences.any(silence => silence.could_hide_sale())
+    or @sales()
+      .any(sale => not @heard.has(sale.number) and not @heard_void(sale.number, @truth.lines.size))
+}
+
 // Whether a void that was heard names a stop so near this message that it can't be one too.
 pub fn Witness.rules_out_stop(self, number: Int) -> Bool {
   stops = @heard.filter(other => @turn(other) == :void).map(void => @named_by(void))

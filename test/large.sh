@@ -50,6 +50,7 @@ with_losses() {
 
 with_losses notes
 test "$(grep -c 'unresolved: may be void$' out)" -eq 200000
+test "$(grep -c '^Not final: the feed has no end$' out)" -eq 200000
 mv err warnings
 with_losses notes --buyer buyer7
 test "$(grep -c 'unresolved: may be void$' out)" -eq 1
