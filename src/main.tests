@@ -762,11 +762,20 @@ test "--buyer takes any name that a feed can hold" with scenarios {
 }
 
 test "a name that no feed can hold is a bad command line" with scenarios {
-  name = each("?", "", " ", "anna ", "an unknown buyer", "a\tb", "a\nb", "a\u{1b}[2J")
+  name =
+    each("?", "", " ", "anna ", "an unknown buyer", "a\tb", "a\nb", "a\u{1b}[2J", "de\u{a0}Wit")
   reason = "--buyer must be one word, other than ?, with no control characters (see --help)"
   with_tool(() => {
     expect run_command("notes --buyer '{name}'", input: morning) == refused(reason)
     expect run_command("notes --buyer '{name}'", input: morning_without(4, 4)) == refused(reason)
+  })
+}
+
+test "a no-break space after a buyer's name refuses the feed" with scenarios {
+  input = morning.replace("19 stop anna", "19 stop anna\u{a0}")
+  with_tool(() => {
+    expect run_command("notes --buyer anna", input: input)
+      == refused("line 19: a name can't be empty, be ?, or hold white space or control characters")
   })
 }
 

@@ -38,6 +38,22 @@ test "a name is safe to print" {
   expect parse("1 lot 1 vessel={each("", "?", "a\u{1b}[2J")}") fails :bad_name
 }
 
+// The characters with Unicode's White_Space property, other than those that separate words.
+const white_space =
+  "\u{b}\u{85}\u{a0}\u{1680}\u{2000}\u{2001}\u{2002}\u{2003}\u{2004}\u{2005}\u{2006}\u{2007}"
+    + "\u{2008}\u{2009}\u{200a}\u{2028}\u{2029}\u{202f}\u{205f}\u{3000}"
+
+test "no kind of name has any kind of white space in it" {
+  for space in white_space.chars {
+    for name in ["{space}", "{space}a", "a{space}", "a{space}b"] {
+      expect parse("1 stop {name}") fails :bad_name
+      for field in ["species", "grade", "vessel"] {
+        expect parse("1 lot 1 {field}={name}") fails :bad_name
+      }
+    }
+  }
+}
+
 fn can_stop_the_clock(buyer: Str) -> Bool {
   message = parse("1 stop {buyer}") catch _ { return false }
   message.signal == :stop(buyer)
