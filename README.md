@@ -50,7 +50,7 @@ unresolved. The line changes no total, warning or exit code, and the unknown buy
 ## One buyer's note
 `notes --buyer NAME` prints just that buyer's note, as it is in the full printout. NAME must match the
 feed's spelling exactly, so `anna` is neither `Anna` nor `annabel`. A name that no feed could hold,
-such as `?`, an empty one or one with a space, is a bad command line. A buyer whose sales were all
+such as `?`, an empty one or one with white space, is a bad command line. A buyer whose sales were all
 voided gets the usual table, and one with no sales gets this:
 
     Sale note for cees
@@ -78,7 +78,8 @@ ignored.
 | `end` | between rounds | Closes the feed. No message can have a higher number. |
 
 A lot's fields are `species`, `grade`, `vessel`, `boxes`, `price` (for a box) and `step`. The first
-lot gives them all, and later lots only those that changed. Names are single words.
+lot gives them all, and later lots only those that changed. Names are single words, so one with
+any Unicode white space in it, such as a no-break space, makes its line malformed.
 
 **A catch-up** replays the current lot in the same format, with its description in full and each run
 of ticks merged: `7-8 tick 6` stands for messages 7 and 8. A display reads it, and goes on with the
@@ -133,6 +134,11 @@ the feed is empty, `notes`, `stops` and `merge` give this as their last warning.
 since a display joins during the auction.
 
     fishclock: the feed has no end, so messages after 5 may be missing
+
+**Spellings that merely look alike are separate buyers,** with no warning. That goes for Unicode's two
+ways of writing `Åse`, for a letter from another alphabet, and for an invisible character that isn't
+white space, such as a zero-width space. `--buyer` shows only the sales under the spelling that it's
+given, and that note can still be final. The full printout has a note for each spelling.
 
 **Two ranges that overlap, with neither inside the other, are always a conflict.** That holds for
 `3-5 tick 3` and `5-7 tick 3` even if single ticks show that both are right. Leave one of them out.
@@ -211,7 +217,8 @@ Proved about several recordings:
   only tested.
 
 Only tested:
-- Reading a message, printing the reports and warnings, and the exit codes.
+- Reading a message, refusing white space in a name, printing the reports and warnings, and the exit
+  codes.
 - That nothing stated after a loss is a guess, and that nothing is doubted beyond what "Lost
   messages" says. The tests drop messages from a model auction (src/harbor.tests), and a second
   model (src/witness.tests) works out what can still be known. The notes, the stops and the warnings

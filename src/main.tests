@@ -752,8 +752,18 @@ test "--buyer matches the feed's spelling exactly" with scenarios {
   })
 }
 
+test "spellings that merely look alike are separate buyers" with scenarios {
+  other = each("A\u{30a}se", "Åse\u{200b}")
+  sales = "{sale_to_anna.replace("anna", "Åse")}, 6 start, 7 stop {other}, 8 take 1"
+  with_tool(() => {
+    record("office", "{first_lot}, {sales}, 9 end")
+    expect run_command("notes --buyer Åse office")
+      == CommandResult { stdout: anna_billed.replace("anna", "Åse") }
+  })
+}
+
 test "--buyer takes any name that a feed can hold" with scenarios {
-  name = each("Åse", "-x", "--help", "--", "#9", "??", "a=b", "de\u{a0}Wit")
+  name = each("Åse", "-x", "--help", "--", "#9", "??", "a=b")
   with_tool(() => {
     record("office", "{first_lot}, {sale_to_anna.replace("anna", name)}, 6 end")
     expect run_command("notes --buyer '{name}' office")

@@ -97,7 +97,7 @@ fn parse_price(word: Str) -> Price {
 
 // A name is one word. Reports print ? for what isn't known, so that can't be a name.
 pub fn is_name(text: Str) -> Bool {
-  text is not "" | "?" and not text.chars.any(char => char == ' ' or char.is_unsafe_to_print())
+  text is not "" | "?" and not text.chars.any(char => char.is_space() or char.is_unsafe_to_print())
 }
 
 fn parse_name(word: Str) -> Text {

@@ -9,7 +9,7 @@ pub table Problem  | message: Str {
   too_few_ticks    | "a range of messages needs at least one tick for each"
   bad_price        | "expected a price in whole cents, such as 12.50"
   bad_step         | "a step must be at least 0.01"
-  bad_name         | "a name can't be empty, be ?, or hold control characters"
+  bad_name         | "a name can't be empty, be ?, or hold white space or control characters"
   unknown_field    | "expected species=, grade=, vessel=, boxes=, price= or step="
   repeated_field   | "the lot gives a field twice"
   oversold         | "the lot has too few boxes left for this sale"
