@@ -578,6 +578,24 @@ test "a range must leave a tick for each number that wasn't heard" with scenario
   })
 }
 
+const three_ticks = "2 start, 3 tick, 4 tick, 5 tick, 6 stop anna, 7 take 4, 8 end"
+
+test "two catch-ups may overlap where each of their ticks was heard" with scenarios {
+  stdout = """
+    Sale note for anna
+    sale  lot  species  grade  vessel  boxes  price  amount  status
+       6    7  cod      A      Tern        4  59.25  237.00  confirmed
+    Total due: 237.00
+
+    """
+  with_tool(() => {
+    record("office", "{first_lot}, {three_ticks}")
+    record("east", "{first_lot}, 2 start, 3-4 tick 2")
+    record("west", "{first_lot}, 2 start, 4-5 tick 2")
+    expect run_command("notes office east west") == CommandResult { stdout }
+  })
+}
+
 test "merge prints each message once, in order, and joins no ticks" with scenarios {
   stdout = """
     {first_lot}
