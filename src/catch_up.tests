@@ -49,6 +49,35 @@ test "that holds at every point, after any loss from a short auction" {
   for_every_loss(each(short_auctions), witness => expect_same_display(witness))
 }
 
+// The log of a display that catches up from these lines, and then hears the rest of them.
+fn log_of_display(source: [Text], joins_after: Int) -> List<Text> {
+  entries = feed.parse(as_feed(source))
+  replay = CatchUp(entries, joins_after) catch Unavailable(_) { return [] }
+  rest = entries.filter(entry => entry.message.span.first > joins_after)
+  (replay.messages + rest.map(entry => entry.message)).map(message => message.encode())
+}
+
+test "beside the whole feed, the logs of displays that caught up after losses change nothing" (
+  actions: [Action; 4],
+  losses: [[Outage; 3]; 3],
+  position: u16,
+) {
+  truth = Harbor(actions, has_end: true, sends_each_tick: true)
+  var logs = List<Text>()
+  for outages in losses {
+    for at in truth.numbers() {
+      log = log_of_display(truth.lines_heard(outages), at)
+      logs += log + log_of_display(log, 1 + Int(position) % truth.lines.size)
+    }
+  }
+
+  // A note is made from nothing but the lots, and whether the feed has its end.
+  whole = feed.parse(as_feed(truth.lines))
+  pooled = feed.parse(as_feed(logs + truth.lines))
+  expect auction.decode(pooled) == auction.decode(whole)
+  expect pooled.last()?.message == whole.last()?.message
+}
+
 const whole_lot = "1 lot 7 species=cod grade=A vessel=Tern boxes=10 price=60.00 step=0.25\n"
 
 fn replay_of(input: Str, at: Number? = none) -> Text { CatchUp(feed.parse(input), at).encode() }

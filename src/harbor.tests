@@ -53,12 +53,17 @@ pub data Harbor {
   lot: TrueLot = TrueLot {},
   round: TrueRound = TrueRound {},
   remaining: Int = 5,
+  sends_each_tick: Bool = false,  // This gives a round up to six tick messages, and not just two.
 }
 
 pub fn money(cents: Int) -> Text { "{cents / 100}.{(cents % 100).zero_pad(2)}" }
 
-pub fn Harbor.new(actions: [Action], has_end: Bool = false) -> Harbor {
-  var harbor = Harbor {}
+pub fn Harbor.new(
+  actions: [Action],
+  has_end: Bool = false,
+  sends_each_tick: Bool = false,
+) -> Harbor {
+  var harbor = Harbor { sends_each_tick }
   for action in actions {
     match action {
       :lot(skip_number, changes) => {
@@ -127,7 +132,13 @@ fn Harbor.run_clock(edit self, start: Small?, ticks: [Small]) {
   cents = if start is some(n) { 300 + 33 * n } else { @lot.price }
   @round = TrueRound { start: cents, cents }
   @send(if start is none { "start" } else { "start {money(cents)}" })
-  for count in ticks {
+  counts: List<Small> = if @sends_each_tick {
+    List.filled(ticks.sum(count => Int(count)), 1)
+  } else {
+    ticks
+  }
+
+  for count in counts {
     @round.ticks += count
     for _ in 0..count { @round.cents -= @lot.step }
     if count > 0 {

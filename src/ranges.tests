@@ -35,12 +35,29 @@ fn count_fits(range: Sent, sent: [Sent]) -> Bool {
   if uncovered(range, sent) == 0 { left == 0 } else { left >= uncovered(range, sent) }
 }
 
+fn is_set_aside(range: Sent, sent: [Sent]) -> Bool {
+  range.size() > 1 and singles_inside(range, sent).size == range.size()
+}
+
+// The first tick that was heard for each of the range's numbers.
+fn singles_inside(range: Sent, sent: [Sent]) -> List<Sent> {
+  var singles = List<Sent>()
+  for number in range.first..=range.last {
+    single = sent.first_where(one => one.first == number and one.last == number)
+    if single is some(one) and one.count is not none { singles.push(one) }
+  }
+
+  singles
+}
+
 fn expect_as_modeled(lines: [Sent]) {
   input = lines.map(one => one.line()).join("")
-  var sent = List<Sent>()
-  for one in lines { sent.push_unique(one) }
+  var heard = List<Sent>()
+  for one in lines { heard.push_unique(one) }
 
-  if sent.any(one => not count_fits(one, sent) or sent.any(other => one.clashes_with(other))) {
+  sent = heard.filter(one => not is_set_aside(one, heard))
+  if heard.any(one => is_set_aside(one, heard) and not count_fits(one, singles_inside(one, heard)))
+      or sent.any(one => not count_fits(one, sent) or sent.any(other => one.clashes_with(other))) {
     expect feed.parse(input) fails Conflict { .. }
     return
   }
@@ -58,11 +75,11 @@ fn expect_as_modeled(lines: [Sent]) {
 
 fn try_adding(chosen: [Sent], choices: [Sent]) {
   expect_as_modeled(chosen)
-  if chosen.size == 4 { return }
+  if chosen.size == 5 { return }
   for index, next in choices { try_adding(chosen + [next], choices[index + 1..]) }
 }
 
-test "any four messages among four numbers are pooled as the model says" {
+test "any five messages among four numbers are pooled as the model says" {
   var choices = List<Sent>()
   for first in 1..=4 {
     choices.push(Sent { first, last: first, count: none })
@@ -95,6 +112,9 @@ test "so are ranges over a longer round, even if one miscounts" (
     range = Sent { first, last, count }
     expect_as_modeled(sent + [range])
     expect_as_modeled(sent + [Sent { ..range, count: count + 1 }])
-    if not sent.any(one => one.clashes_with(range) or range.clashes_with(one)) { sent.push(range) }
+    overlaps = sent.any(
+      one => not is_set_aside(one, sent) and (one.clashes_with(range) or range.clashes_with(one))
+    )
+    if is_set_aside(range, sent) or not overlaps { sent.push(range) }
   }
 }
