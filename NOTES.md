@@ -33,6 +33,7 @@ None.
 19. `--buyer` with a name that a feed could hold changes no warning, refusal or exit code.
 20. If my note has no "Not final" line, every sale of mine that wasn't voided is on it, whichever
     messages were lost.
+21. Beside the whole feed, sent without ranges, displays' true logs never change or stop my note.
 
 The owner has accepted three limits, which README.md gives under "Limits". A needless doubt is an
 exception to rule 7, and a contradiction that a gap hides is one to rules 2 and 9. The archive needn't

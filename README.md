@@ -102,7 +102,9 @@ A display's log begins with a catch-up, which says some things differently:
 - **Copies of a lot** need the same lot number, and the same value for each field that both give. The
   pooled message has every field that any copy gives. A field that any copy leaves out didn't change,
   so it's a contradiction if another gives it a value other than the one it's known to inherit.
-- **A range of ticks** may have single ticks or narrower ranges inside it. If those cover all of its
+- **A range of ticks is set aside** if each of its numbers was also heard as a tick message with just
+  that number. Their counts must add up to its own, or it's a conflict. It then overlaps nothing.
+- **Any other range** may have single ticks or narrower ranges inside it. If those cover all of its
   numbers, they must add up to its count, and they're kept in its place. Otherwise they must leave a
   tick for each number that's not covered, and the range is kept in their place. Counts that don't
   fit, or another kind of message inside a range, are a conflict.
@@ -140,8 +142,10 @@ ways of writing `Åse`, for a letter from another alphabet, and for an invisible
 white space, such as a zero-width space. `--buyer` shows only the sales under the spelling that it's
 given, and that note can still be final. The full printout has a note for each spelling.
 
-**Two ranges that overlap, with neither inside the other, are always a conflict.** That holds for
-`3-5 tick 3` and `5-7 tick 3` even if single ticks show that both are right. Leave one of them out.
+**Two ranges that overlap, with neither inside the other, are a conflict unless one is set aside.** So
+`3-5 tick 3` and `5-7 tick 3` are refused, even if both are true, unless all of 3 to 5 or all of 5 to 7
+were also heard as single ticks. Narrower ranges don't count for that, and nor does a single tick that
+`merge` dropped in favor of a range. Add a recording that has those ticks, or leave one log out.
 
 **A display's log doesn't settle the lots before its own,** even where another copy shows that a field
 didn't change.
@@ -215,6 +219,8 @@ Proved about several recordings:
 - If a range is accepted, the messages inside it are ticks. They add up to its count if they cover
   it, and otherwise leave a tick for each other number. That every range which fits is accepted is
   only tested.
+- A range is set aside only if there's a single tick for each of its numbers, and they add up to its
+  count. That every such range is set aside is only tested.
 
 Only tested:
 - Reading a message, refusing white space in a name, printing the reports and warnings, and the exit
@@ -235,6 +241,7 @@ Only tested:
   give the whole feed's notes, and that `merge`'s output gives the same answers as its files.
 - That once the feed has its `end`, another recording never changes a confirmed sale, even if it's
   mistaken (src/recorders.tests).
+- That beside the whole feed, sent without ranges, displays' true logs change nothing on a note.
 - Which ticks and ranges are kept, against a slow model (src/ranges.tests).
 - That the command doesn't panic on damaged input, and copes with two shuffled recordings of a
   million messages.

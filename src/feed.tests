@@ -76,24 +76,29 @@ test "a conflict over a field names the two copies that give it" {
 fn kept_of(messages: Str) -> Text { pooled("{messages.replace(", ", "\n")}\n").join(", ") }
 
 test kept_of {
-  "3-4 tick 6, 4 tick 5, 3 tick"               => "3 tick, 4 tick 5"
-  "3-5 tick 6, 3 tick, 5 tick 4"               => "3-5 tick 6"
-  "3-6 tick 9, 3-4 tick 5, 5-6 tick 4, 5 tick" => "3-4 tick 5, 5-6 tick 4"
-  "3-6 tick 9, 3-4 tick 5, 3 tick, 4 tick 4"   => "3-6 tick 9"
-  "2 start, 3-5 tick 3, 4 tick, 6 stop"        => "2 start, 3-5 tick 3, 6 stop"
+  "3-4 tick 6, 4 tick 5, 3 tick"                   => "3 tick, 4 tick 5"
+  "3-5 tick 6, 3 tick, 5 tick 4"                   => "3-5 tick 6"
+  "3-6 tick 9, 3-4 tick 5, 5-6 tick 4, 5 tick"     => "3-4 tick 5, 5-6 tick 4"
+  "3-6 tick 9, 3-4 tick 5, 3 tick, 4 tick 4"       => "3-6 tick 9"
+  "2 start, 3-5 tick 3, 4 tick, 6 stop"            => "2 start, 3-5 tick 3, 6 stop"
+  "4-5 tick 2, 3-4 tick 2, 3 tick, 4 tick, 5 tick" => "3 tick, 4 tick, 5 tick"
+  "4-5 tick 2, 3-4 tick 2, 3 tick, 4 tick"         => "3 tick, 4-5 tick 2"
+  "4-5 tick 2, 3-4 tick 2, 4 tick, 5 tick"         => "3-4 tick 2, 5 tick"
 }
 
-table Clash       | messages: Str                                    | reason: conflict.Reason | lines: (Int, Int) {
-  too_few         | "3-4 tick 6, 3 tick, 4 tick 4"                   | :wrong_count            | (1, 3)
-  too_many        | "3-4 tick 6, 3 tick, 4 tick 6"                   | :wrong_count            | (1, 3)
-  none_left       | "3-5 tick 6, 3 tick 5"                           | :wrong_count            | (1, 2)
-  inner_range     | "1-9 tick 99, 3-4 tick 2, 3 tick 2"              | :wrong_count            | (2, 3)
-  inner_copies    | "1-9 tick 99, 3 tick, 3 tick 2"                  | :copies_differ          | (2, 3)
-  start_inside    | "3-5 tick 6, 3 start"                            | :not_a_tick             | (1, 2)
-  end_inside      | "3-5 tick 6, 5 end"                              | :not_a_tick             | (1, 2)
-  overlap         | "5-7 tick 3, 3-5 tick 3"                         | :ranges_overlap         | (1, 2)
-  inner_overlap   | "4-5 tick 2, 3-4 tick 2, 3-5 tick 3"             | :ranges_overlap         | (1, 2)
-  covered_overlap | "4-5 tick 2, 3-4 tick 2, 3 tick, 4 tick, 5 tick" | :ranges_overlap         | (1, 2)
+table Clash       | messages: Str                                    | reason: conflict.Reason     | lines: (Int, Int) {
+  too_few         | "3-4 tick 6, 3 tick, 4 tick 4"                   | :wrong_count                | (1, 3)
+  too_many        | "3-4 tick 6, 3 tick, 4 tick 6"                   | :wrong_count                | (1, 3)
+  none_left       | "3-5 tick 6, 3 tick 5"                           | :wrong_count                | (1, 2)
+  inner_range     | "1-9 tick 99, 3-4 tick 2, 3 tick 2"              | :wrong_count                | (2, 3)
+  inner_copies    | "1-9 tick 99, 3 tick, 3 tick 2"                  | :copies_differ              | (2, 3)
+  start_inside    | "3-5 tick 6, 3 start"                            | :not_a_tick                 | (1, 2)
+  end_inside      | "3-5 tick 6, 5 end"                              | :not_a_tick                 | (1, 2)
+  overlap         | "5-7 tick 3, 3-5 tick 3"                         | :ranges_overlap             | (1, 2)
+  inner_overlap   | "4-5 tick 2, 3-4 tick 2, 3-5 tick 3"             | :ranges_overlap             | (1, 2)
+  shared_tick     | "4-5 tick 2, 3-4 tick 2, 4 tick"                 | :ranges_overlap             | (1, 2)
+  covered_overlap | "4-7 tick 4, 2-5 tick 4, 2-3 tick 2, 4-5 tick 2, 6-7 tick 2" | :ranges_overlap | (1, 2)
+  set_aside       | "4-5 tick 3, 3-4 tick 2, 3 tick, 4 tick, 5 tick" | :wrong_count                | (1, 5)
 }
 
 test "what doesn't fit inside a range is a conflict" {
@@ -106,6 +111,8 @@ test "what doesn't fit inside a range is a conflict" {
 test "ranges may have the largest numbers and counts" {
   most = Int.max_value()
   expect kept_of("1-{most} tick {most}, {most} tick") == "1-{most} tick {most}"
+  expect kept_of("1 tick {most}, 2 tick {most}, 3 tick, 4 tick, 3-4 tick 2")
+    .ends_with("3 tick, 4 tick")
   expect kept_of(
     "1-3 tick {most}, 1 tick {most - 2}, 2 tick {most}, 3 tick {most}"
   ) fails Conflict { reason: :wrong_count, .. }

@@ -106,3 +106,8 @@ awk -v fields="${lot#1 lot 1 }" 'BEGIN {
 }' > displays
 "$PROGRAM" merge displays long_round > out 2> err
 sed "2s/$/ ${lot#1 lot 1 }/" long_round | cmp - out
+
+# Logs whose ranges all overlap, and each stand for half of that round.
+awk 'BEGIN { for (i = 4; i <= 150004; i++) print i "-" (i + 149999), "tick", 150000 }' > displays
+"$PROGRAM" merge displays long_round > out 2> err
+cmp long_round out
