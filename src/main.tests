@@ -596,6 +596,20 @@ test "two catch-ups may overlap where each of their ticks was heard" with scenar
   })
 }
 
+test "a catch-up warns if the display joins inside a range" with scenarios {
+  stdout = "{first_lot}\n2 start\n"
+  stderr = "fishclock: messages 3-5 are one range of ticks, so the catch-up ends before them\n"
+  with_tool(() => {
+    record("office", "{first_lot}, {three_ticks.replace("5 tick, ", "")}")
+    record("display", "{first_lot}, 2 start, 3-5 tick 3")
+    expect run_command("catch-up office display --at {each(3, 4)}")
+      == CommandResult { exit_code: 1, stdout, stderr }
+    expect run_command("catch-up office display --at 2") == CommandResult { stdout }
+    expect run_command("catch-up office display --at 5")
+      == CommandResult { stdout: "{stdout}3-5 tick 3\n" }
+  })
+}
+
 test "merge prints each message once, in order, and joins no ticks" with scenarios {
   stdout = """
     {first_lot}
