@@ -706,6 +706,31 @@ test "neither order, nor repeats, nor merging first changes an answer" (
   })
 }
 
+// Whether the lines have each number once, from the first one's up to `at`.
+fn runs_through(lines: [Str], at: Int) -> Bool {
+  spans = lines.map(line => message.parse(line).span)
+  spans.last()?.last == at and every i in 1..spans.size { spans[i].first == spans[i - 1].last + 1 }
+}
+
+test "a catch-up exits with 0 just if it has all that the display needs" (
+  actions: [Action; 4],
+  recorders: [Recorder; 2],
+) with scenarios {
+  truth = Harbor(actions, has_end: true, sends_each_tick: true)
+  honest = recorders.filter(recorder => recorder is not :mistaken(_, _))
+  with_tool(() => {
+    write_file("feed", as_feed(honest.flat_map(recorder => recorder.lines(truth))))
+    for at in truth.numbers() {
+      ran = run_command("catch-up feed --at {at}")
+      if ran.exit_code == 2 { continue }
+
+      is_whole = runs_through(ran.stdout.lines(), at)
+      expect ran.exit_code == if is_whole { 0 } else { 1 }
+      expect ran.stderr.is_empty() == is_whole
+    }
+  })
+}
+
 test "--buyer prints just that buyer's note" with scenarios {
   stdout = """
     Sale note for bram
