@@ -11,7 +11,8 @@ None.
    unresolved, and is left out of my total.
 5. A lot keeps everything from the lot before it that its message doesn't mention.
 6. A display that joins with the catch-up messages shows, from that lot on, just what it would have
-   shown had it listened all along.
+   shown had it listened all along. The exception is a join inside a range of ticks, which gets a
+   warning and exit code 1.
 7. A sale that no lost message could have changed stays confirmed, and stays in my total.
 8. A void that was heard stays a void, whatever is lost afterwards.
 9. A void must name a sale that can have happened, or the feed is refused.
@@ -58,7 +59,6 @@ remember that a copy left a field out, so rule 16 doesn't cover recordings that 
 - Sales whose buyer was lost go on a last note, for "an unknown buyer".
 - A catch-up reports only the losses since its own lot opened, and leaves out fields that aren't known.
 - `--at` inside a gap reports the whole of that gap.
-- `--at` inside a range of merged ticks ends the catch-up before that range.
 - `--at` beyond an `end` is refused, even if stray messages follow it.
 - A malformed line or a conflict after `--at` refuses the catch-up, but a contradiction there doesn't.
 - A refusal gives one reason. An unreadable file or a malformed line comes first, then a conflict,

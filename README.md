@@ -86,6 +86,11 @@ of ticks merged: `7-8 tick 6` stands for messages 7 and 8. A display reads it, a
 feed from the next number. Without `--at`, it reaches to the feed's last message. If it reaches an
 `end`, that is its last line.
 
+A catch-up that can't give the display all that it needs prints what it has, warns, and exits with 1:
+- Messages were lost between its lot and the join.
+- `--at` is in a range of the pooled feed, short of its last number. A range can't be split, so the
+  catch-up ends before it, and the warning names it.
+
 ## Several recordings
 Hand over all that you have: other recorders' files, displays' logs and resent messages. They're
 pooled by number into one feed, so lines may repeat and come in any order. Gaps, contradictions, a
@@ -209,6 +214,8 @@ Proved about lost messages:
   been lost in any gap since the last lot that was heard. Ruling that out by the next lot's number,
   or by a void, is only tested.
 - Joining two ticks for a catch-up drops no tick and covers up no lost message.
+- A catch-up ends just at `--at`, unless it has a gap or a range to report. That it skips no message on
+  the way there is only tested.
 
 Proved about several recordings:
 - Each pooled message, other than a lot, is just what some line said.

@@ -12,11 +12,23 @@ pub table Unavailable | message: Str {
   past_the_end        | "the feed ends before that message"
 }
 
-// `gaps` holds those that begin after the replayed lot opened, and by the time the display joins.
-pub data CatchUp { messages: List<Message>, gaps: List<(Span, Gap)> }
+pub data CatchUp {
+  messages: List<Message>,
+  // Those that begin after the replayed lot opened, and by the time the display joins.
+  gaps: List<(Span, Gap)>,
+  // A range of ticks that the display joins inside. It can't be split, so it's left out.
+  skipped_range: Span?,
+}
 
 // Brings a display up to message `at`, or else to the end of the feed.
 pub fn CatchUp.new(entries: [Entry], at: Number?) -> CatchUp {
+  // A catch-up with nothing to report ends just where the display joins.
+  claim if succeeds and at is some(number) and feed.accounts_for_every_number(entries) {
+    result.messages.last()?.span.last == number
+      or not result.gaps.is_empty()
+      or result.skipped_range is not none
+  }
+
   heard = if at is some(number) { entries_through(entries, number) } else { entries }
   lots = auction.decode(heard)
   opening =
@@ -28,7 +40,9 @@ pub fn CatchUp.new(entries: [Entry], at: Number?) -> CatchUp {
   var messages: List<Message> = [
     Message { ..heard[opening].message, signal: :lot(lot_number, lots[current].description) },
   ]
-  for entry in heard[opening + 1..] {
+  for done, entry in heard[opening + 1..] {
+    invariant messages.last()?.span.last == heard[opening + done].message.span.last
+
     last = messages.size - 1
     if merged_ticks(messages[last], entry.message) is some(both) {
       messages[last] = both
@@ -37,17 +51,19 @@ pub fn CatchUp.new(entries: [Entry], at: Number?) -> CatchUp {
     }
   }
 
-  var gaps = gaps_in(lots[current..])
+  var gaps = gaps_in(lots[current..]), skipped_range: Span? = none
 
-  // If the display joins during a gap, only the entry after the replay reveals that.
-  if entries.get(heard.size) is some(next)
-      and (next.lost_before, at) is (some(lost), some(number))
-      and lost.first <= number {
-    from = kind_of(heard[heard.size - 1].message.signal).to
-    gaps.push((lost, Gap { from, to: kind_of(next.message.signal).from, size: lost.size() }))
+  // If the display joins during a gap or a range, only the entry after the replay reveals that.
+  if entries.get(heard.size) is some(next) and at is some(number) {
+    if next.lost_before is some(lost) and lost.first <= number {
+      from = kind_of(heard[heard.size - 1].message.signal).to
+      gaps.push((lost, Gap { from, to: kind_of(next.message.signal).from, size: lost.size() }))
+    }
+
+    if next.message.span.first <= number { skipped_range = next.message.span }
   }
 
-  CatchUp { messages, gaps }
+  CatchUp { messages, gaps, skipped_range }
 }
 
 fn entries_through(entries: [Entry], at: Number) -> [Entry] {

@@ -72,6 +72,15 @@ fn describe_losses(gaps: [(Span, Gap)]) -> List<Text> {
   })
 }
 
+fn describe_omissions(replay: CatchUp) -> List<Text> {
+  var omissions = describe_losses(replay.gaps)
+  if replay.skipped_range is some(span) {
+    omissions.push("messages {span} are one range of ticks, so the catch-up ends before them")
+  }
+
+  omissions
+}
+
 fn no_end_after(entries: [feed.Entry]) -> message.Number? {
   last = try entries.last()
   if last.message.signal is :end { none } else { last.message.span.last }
@@ -120,7 +129,7 @@ fn run(command: Command) -> Outcome {
     :merge(source) => report_on(source.files, (entries, _) => feed.encode(entries))
     :catch_up(join) => {
       replay = CatchUp(read_feed(join.files), join.at)
-      Outcome { output: replay.encode(), losses: describe_losses(replay.gaps) }
+      Outcome { output: replay.encode(), losses: describe_omissions(replay) }
     }
   }
 }

@@ -610,6 +610,16 @@ test "a catch-up warns if the display joins inside a range" with scenarios {
   })
 }
 
+test "a catch-up reports both a range that it can't split and the gap before it" with scenarios {
+  stderr = "fishclock: message 3 was lost\n"
+    + "fishclock: messages 4-6 are one range of ticks, so the catch-up ends before them\n"
+  with_tool(() => {
+    record("display", "{first_lot}, 2 start, 4-6 tick 3")
+    expect run_command("catch-up display --at 4")
+      == CommandResult { exit_code: 1, stdout: "{first_lot}\n2 start\n", stderr }
+  })
+}
+
 test "merge prints each message once, in order, and joins no ticks" with scenarios {
   stdout = """
     {first_lot}
