@@ -340,6 +340,26 @@ test "catch-up reports each gap since its lot opened, even if that may have hidd
   })
 }
 
+fn fields_warning(fields: Str) -> Text {
+  "fishclock: the catch-up's lot leaves out what isn't known: {fields}\n"
+}
+
+test "catch-up names the fields that its lot lacks" with scenarios {
+  with_tool(() => {
+    expect run_command("catch-up --at 18", input: morning_without(1, 1)) == CommandResult {
+      exit_code: 1,
+      stdout: "16 lot 8 species=haddock boxes=6 price=41.00\n17 start\n18 tick 3\n",
+      stderr: fields_warning("grade, vessel, step"),
+    }
+
+    expect run_command("catch-up", input: "2 lot 8\n") == CommandResult {
+      exit_code: 1,
+      stdout: "2 lot 8\n",
+      stderr: fields_warning("species, grade, vessel, boxes, price, step"),
+    }
+  })
+}
+
 test "catch-up reports a gap that the display joins in" with scenarios {
   with_tool(() => {
     expect run_command("catch-up --at 11", input: morning_without(9, 11)) == CommandResult {
