@@ -2,7 +2,7 @@
 import random
 import server/scenarios { CommandResult, run_command, start_command, write_file }
 import ./harbor { Action, Harbor, Outage, as_feed, unpadded }
-import ./recorders { Recorder }
+import ./recorders { Recorder, lot_in_full }
 import ./witness { Silence, Witness, after_outages }
 
 const morning: Str = embed "../examples/morning.feed"
@@ -736,10 +736,12 @@ test "neither order, nor repeats, nor merging first changes an answer" (
   })
 }
 
-// Whether the lines have each number once, from the first one's up to `at`.
-fn runs_through(lines: [Str], at: Int) -> Bool {
+// Whether the lines describe a lot in full, and have each number once from there up to `at`.
+fn is_whole_catch_up(truth: Harbor, lines: [Str], at: Int) -> Bool {
   spans = lines.map(line => message.parse(line).span)
-  spans.last()?.last == at and every i in 1..spans.size { spans[i].first == spans[i - 1].last + 1 }
+  lines[0] == lot_in_full(truth, spans[0].first)
+    and spans.last()?.last == at
+    and every i in 1..spans.size { spans[i].first == spans[i - 1].last + 1 }
 }
 
 test "a catch-up exits with 0 just if it has all that the display needs" (
@@ -754,7 +756,7 @@ test "a catch-up exits with 0 just if it has all that the display needs" (
       ran = run_command("catch-up feed --at {at}")
       if ran.exit_code == 2 { continue }
 
-      is_whole = runs_through(ran.stdout.lines(), at)
+      is_whole = is_whole_catch_up(truth, ran.stdout.lines(), at)
       expect ran.exit_code == if is_whole { 0 } else { 1 }
       expect ran.stderr.is_empty() == is_whole
     }

@@ -17,14 +17,19 @@ const mistakes: List<Text> = [
   "lot 1", "lot 2", "lot 2 grade=X", "lot 2 price=4", "lot 3", "lot 3 step=1", "lot 3 boxes=9",
 ]
 
+// The message that opened this lot, with every field.
+pub fn lot_in_full(truth: Harbor, opening: Int) -> Text {
+  lot = truth.states[opening - 1].lot
+  names = "species={lot.species} grade={lot.grade} vessel={lot.vessel}"
+  amounts = "boxes={lot.boxes} price={money(lot.price)} step={money(lot.step)}"
+  "{opening} lot {lot.number} {names} {amounts}"
+}
+
 // The current lot in full, its ticks so far merged, and then the rest of the morning.
 fn display_log(truth: Harbor, joins_after: Int) -> List<Text> {
   opening = truth.lines[..joins_after].find_last_where(line => line.contains(" lot "))
     else panic("the first line is a lot")
-  lot = truth.states[opening].lot
-  names = "species={lot.species} grade={lot.grade} vessel={lot.vessel}"
-  amounts = "boxes={lot.boxes} price={money(lot.price)} step={money(lot.step)}"
-  var log: List<Text> = ["{opening + 1} lot {lot.number} {names} {amounts}"]
+  var log: List<Text> = [lot_in_full(truth, opening + 1)]
   replayed = truth.numbers()[opening + 1..joins_after]
   for run in replayed.chunks_by(number => truth.lines[number - 1].contains(" tick")) {
     (first, last) = (run[0], run[run.size - 1])
