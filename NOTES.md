@@ -35,6 +35,8 @@ None.
 20. If my note has no "Not final" line, every sale of mine that wasn't voided is on it, whichever
     messages were lost.
 21. Beside the whole feed, sent without ranges, displays' true logs never change or stop my note.
+22. A catch-up that exits with 0 gives the whole lot description, and accounts for every message from
+    there to where I join.
 
 The owner has accepted three limits, which README.md gives under "Limits". A needless doubt is an
 exception to rule 7, and a contradiction that a gap hides is one to rules 2 and 9. The archive needn't
@@ -57,7 +59,7 @@ remember that a copy left a field out, so rule 16 doesn't cover recordings that 
   exits with 141.
 - The clock may reach 0.00, and a buyer may stop it there.
 - Sales whose buyer was lost go on a last note, for "an unknown buyer".
-- A catch-up reports only the losses since its own lot opened, and leaves out fields that aren't known.
+- A catch-up reports only the losses since its own lot opened.
 - `--at` inside a gap reports the whole of that gap.
 - `--at` beyond an `end` is refused, even if stray messages follow it.
 - A malformed line or a conflict after `--at` refuses the catch-up, but a contradiction there doesn't.

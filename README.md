@@ -28,9 +28,10 @@ Here a tick is lost on the way:
     Total due: 280.00
     fishclock: message 3 was lost
 
-It exits with 0 if it found no loss, and with 1 if it printed its output but messages are missing.
-With 2 it prints only the reason: a bad command line, or a feed that can't be read, is malformed,
-has copies in conflict or contradicts itself. With 3 the output couldn't be written.
+It exits with 0 if it found no loss, and with 1 if it printed its output but messages are missing, or
+a catch-up is incomplete. With 2 it prints only the reason: a bad command line, or a feed that can't
+be read, is malformed, has copies in conflict or contradicts itself. With 3 the output couldn't be
+written.
 
 ## Notes that aren't final
 If a named buyer's note may not be the whole story, a last line gives each reason that applies:
@@ -90,6 +91,7 @@ A catch-up that can't give the display all that it needs prints what it has, war
 - Messages were lost between its lot and the join.
 - `--at` is in a range of the pooled feed, short of its last number. A range can't be split, so the
   catch-up ends before it, and the warning names it.
+- A field of the lot isn't known, after an earlier loss. It's left out, and the warning names it.
 
 ## Several recordings
 Hand over all that you have: other recorders' files, displays' logs and resent messages. They're
@@ -214,6 +216,7 @@ Proved about lost messages:
   been lost in any gap since the last lot that was heard. Ruling that out by the next lot's number,
   or by a void, is only tested.
 - Joining two ticks for a catch-up drops no tick and covers up no lost message.
+- A catch-up begins with a lot message, and has missing fields to report exactly when that lacks one.
 - A catch-up ends just at `--at`, unless it has a gap or a range to report. That it skips no message on
   the way there is only tested.
 
@@ -244,6 +247,8 @@ Only tested:
 - That `--buyer` accepts just the names that a feed can hold, leaves the warnings, refusals and exit
   codes as they are, and prints no other buyer's name, even in a warning.
 - That a display which catches up at any point decodes the rest as if it had listened all along.
+- That a catch-up exits with 0 just if it has the lot's whole, true description, and every message from
+  there to the join.
 - That order and repeats change no output or exit code, that recordings which hold every message
   give the whole feed's notes, and that `merge`'s output gives the same answers as its files.
 - That once the feed has its `end`, another recording never changes a confirmed sale, even if it's

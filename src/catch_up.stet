@@ -18,10 +18,18 @@ pub data CatchUp {
   gaps: List<(Span, Gap)>,
   // A range of ticks that the display joins inside. It can't be split, so it's left out.
   skipped_range: Span?,
+  // The fields that the lot message lacks.
+  missing_fields: List<Text>,
 }
 
 // Brings a display up to message `at`, or else to the end of the feed.
 pub fn CatchUp.new(entries: [Entry], at: Number?) -> CatchUp {
+  // A catch-up begins with its lot, and reports missing fields just if that lacks one.
+  claim if succeeds {
+    result.messages.first()?.signal is some(:lot(_, fields))
+      and result.missing_fields.is_empty() == fields.is_complete()
+  }
+
   // A catch-up with nothing to report ends just where the display joins.
   claim if succeeds and at is some(number) and feed.accounts_for_every_number(entries) {
     result.messages.last()?.span.last == number
@@ -36,9 +44,10 @@ pub fn CatchUp.new(entries: [Entry], at: Number?) -> CatchUp {
   current =
     lots.find_last_where(lot => lot.number is not none) else panic("a lot message opens a lot")
   lot_number = lots[current].number else panic("it was found by having a number")
+  description = lots[current].description
 
   var messages: List<Message> = [
-    Message { ..heard[opening].message, signal: :lot(lot_number, lots[current].description) },
+    Message { ..heard[opening].message, signal: :lot(lot_number, description) },
   ]
   for done, entry in heard[opening + 1..] {
     invariant messages.last()?.span.last == heard[opening + done].message.span.last
@@ -63,7 +72,7 @@ pub fn CatchUp.new(entries: [Entry], at: Number?) -> CatchUp {
     if next.message.span.first <= number { skipped_range = next.message.span }
   }
 
-  CatchUp { messages, gaps, skipped_range }
+  CatchUp { messages, gaps, skipped_range, missing_fields: description.missing_fields() }
 }
 
 fn entries_through(entries: [Entry], at: Number) -> [Entry] {

@@ -22,6 +22,20 @@ pub fn Description.is_complete(self) -> Bool {
     and @step is not none
 }
 
+// The names that a lot message has for the fields that this lacks.
+pub fn Description.missing_fields(self) -> List<Text> {
+  claim result.is_empty() == @is_complete()
+
+  var missing = List<Text>()
+  if @species is none { missing.push("species") }
+  if @grade is none { missing.push("grade") }
+  if @vessel is none { missing.push("vessel") }
+  if @boxes is none { missing.push("boxes") }
+  if @price is none { missing.push("price") }
+  if @step is none { missing.push("step") }
+  missing
+}
+
 spec fn inherits<T: Exact + Equal>(now: T?, before: T?, mentioned: T?) -> Bool {
   if mentioned is none { now == before } else { now == mentioned }
 }

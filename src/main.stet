@@ -78,6 +78,11 @@ fn describe_omissions(replay: CatchUp) -> List<Text> {
     omissions.push("messages {span} are one range of ticks, so the catch-up ends before them")
   }
 
+  if not replay.missing_fields.is_empty() {
+    fields = replay.missing_fields.join(", ")
+    omissions.push("the catch-up's lot leaves out what isn't known: {fields}")
+  }
+
   omissions
 }
 

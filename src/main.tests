@@ -370,7 +370,7 @@ test "catch-up reports a gap that the display joins in" with scenarios {
   })
 }
 
-test "catch-up warns of just the gaps that begin between its lot and the join" (
+test "catch-up warns of just the gaps between its lot and the join, and the fields it lacks" (
   actions: [Action; 6],
   outages: List<Outage>,
 ) with scenarios {
@@ -379,9 +379,14 @@ test "catch-up warns of just the gaps that begin between its lot and the join" (
     for at in witness.truth.numbers() {
       opening = witness.lots_heard().last_where(number => number <= at) else continue
       missed = witness.silences.filter(silence => opening < silence.first <= at)
+      var warnings = missed.map(silence => "fishclock: {warning_for(silence)}\n")
+      unknown = ["species", "grade", "vessel", "boxes", "price", "step"].filter(
+        field => not witness.knows(" {field}=", opening)
+      )
+      if not unknown.is_empty() { warnings.push(fields_warning(unknown.join(", "))) }
       ran = run_command("catch-up --at {at}", input: witness.feed())
-      expect ran.stderr == missed.map(silence => "fishclock: {warning_for(silence)}\n").join("")
-      expect ran.exit_code == if missed.is_empty() { 0 } else { 1 }
+      expect ran.stderr == warnings.join("")
+      expect ran.exit_code == if warnings.is_empty() { 0 } else { 1 }
     }
   })
 }
