@@ -201,8 +201,8 @@ Proved about sale notes:
   messages still help to decide what is known about those sales.
 - With or without `--buyer`, the notes are refused for too much money exactly when someone's total
   doesn't fit.
-- A missing sale is among the reasons that notes aren't final exactly when the decoder has recorded
-  room for a whole sale in a gap, or a sale with no buyer that isn't void.
+- A reason that the notes aren't final is found whenever the decoder has recorded room for a whole
+  sale in a gap, or a sale with no buyer that isn't void. Which reasons are printed is only tested.
 
 Proved about lost messages:
 - Each number up to the pooled feed's last message is either in that feed once or falls in a gap.
@@ -246,7 +246,8 @@ Only tested:
   whatever was lost, and that the line gives just the reasons that apply.
 - That `--buyer` accepts just the names that a feed can hold, leaves the warnings, refusals and exit
   codes as they are, and prints no other buyer's name, even in a warning.
-- That a display which catches up at any point decodes the rest as if it had listened all along.
+- That a display which catches up at any point, other than inside a range, decodes the rest as if it
+  had listened all along.
 - That a catch-up exits with 0 just if it has the lot's whole, true description, and every message from
   there to the join.
 - That order and repeats change no output or exit code, that recordings which hold every message
