@@ -1029,3 +1029,132 @@ test "a note is final if the sale whose buyer was lost is known to be void" with
       == CommandResult { exit_code: 1, stdout, stderr: "fishclock: message 9 was lost\n" }
   })
 }
+
+test "stops shows a round with no buyer, a void and a sale at 0.00" with scenarios {
+  stdout = """
+    message  lot  event     start  step  ticks  price  buyer  boxes  sold  remaining
+          1    7  lot                                            10     0         10
+          4    7  sale      60.00  0.25     12  57.00  anna       4     4          6
+          8    7  no buyer  58.00  0.25      8  56.00                   4          6
+          9    7  void 4                               anna       4     0         10
+         12    7  sale       1.00  0.25      4   0.00  bram      10    10          0
+
+    """
+  unsold = "6 start 58.00, 7 tick 8, 8 stop"
+  given_away = "10 start 1.00, 11 tick 4, 12 stop bram, 13 take 10"
+  with_tool(() => {
+    record("office", "{first_lot}, {sale_to_anna}, {unsold}, 9 void 4, {given_away}, 14 end")
+    expect run_command("stops office") == CommandResult { stdout }
+  })
+}
+
+test "notes are in the order of their names' bytes, with the unknown buyer's last" with scenarios {
+  stdout = """
+    Sale note for Bram
+    sale  lot  species  grade  vessel  boxes  price  amount  status
+      11    7  cod      A      Tern        5  58.00  290.00  confirmed
+    Total due: 290.00
+    Not final: a sale may be missing
+
+    Sale note for anna
+    sale  lot  species  grade  vessel  boxes  price  amount  status
+       3    7  cod      A      Tern        2  60.00  120.00  confirmed
+    Total due: 120.00
+    Not final: a sale may be missing
+
+    Sale note for an unknown buyer
+    sale  lot  species  grade  vessel  boxes  price  amount  status
+       7    7  cod      A      Tern        3  59.00       ?  unresolved: buyer
+    Total due: 0.00, not counting 1 unresolved sale
+
+    """
+  sales = [
+    "2 start, 3 stop anna, 4 take 2",
+    "5 start, 6 tick 4, 8 take 3",
+    "9 start, 10 tick 8, 11 stop Bram, 12 take 5",
+  ]
+  with_tool(() => {
+    expect notes_after("{sales.join(", ")}, 13 end")
+      == CommandResult { exit_code: 1, stdout, stderr: "fishclock: message 7 was lost\n" }
+  })
+}
+
+test "a gap between lots hides one only if their numbers don't follow on" with scenarios {
+  stdout = """
+    Sale note for anna
+    sale  lot  species  grade  vessel  boxes  price  amount  status
+       6    8  cod      A      Tern        1  59.50   59.50  confirmed
+      13   11  ?        ?      ?           2  49.00       ?  unresolved: lot details
+    Total due: 59.50, not counting 1 unresolved sale
+
+    """
+  stderr = "fishclock: message 2 was lost\nfishclock: message 9 was lost\n"
+  lots = [
+    "3 lot 8 boxes=5, 4 start, 5 tick 2, 6 stop anna, 7 take 1",
+    "8 lot 9",
+    "10 lot 11 price=50.00 step=1.00, 11 start, 12 tick, 13 stop anna, 14 take 2",
+  ]
+  with_tool(() => {
+    expect notes_after("{lots.join(", ")}, 15 end")
+      == CommandResult { exit_code: 1, stdout, stderr }
+  })
+}
+
+test "a sale that is cut off before its take keeps its price" with scenarios {
+  stdout = """
+    Sale note for anna
+    sale  lot  species  grade  vessel  boxes  price  amount  status
+       4    7  cod      A      Tern        ?  59.50       ?  unresolved: boxes
+    Total due: 0.00, not counting 1 unresolved sale
+    Not final: the feed has no end
+
+    """
+  stderr = "fishclock: the feed ends before the take for sale 4\n" + no_end_warning(4)
+  with_tool(() => {
+    expect notes_after("2 start, 3 tick 2, 4 stop anna")
+      == CommandResult { exit_code: 1, stdout, stderr }
+  })
+}
+
+test "catch-up reports the whole of a gap that goes on after the join" with scenarios {
+  with_tool(() => {
+    record("office", "{first_lot}, 2 start, 3 tick, 4 tick 2, 8 start, 9 stop, 10 end")
+    expect run_command("catch-up office --at 6") == CommandResult {
+      exit_code: 1,
+      stdout: "{first_lot}\n2 start\n3-4 tick 3\n",
+      stderr: "fishclock: messages 5-7 were lost, so whole sales may be missing\n",
+    }
+  })
+}
+
+test "a catch-up warns of a gap, then of a range, and then of missing fields" with scenarios {
+  stderr = "fishclock: message 4 was lost\n"
+    + "fishclock: messages 5-7 are one range of ticks, so the catch-up ends before them\n"
+    + fields_warning("grade, vessel, boxes, price, step")
+  with_tool(() => {
+    record("display", "2 lot 8 species=hake, 3 start, 5-7 tick 3")
+    expect run_command("catch-up display --at 6")
+      == CommandResult { exit_code: 1, stdout: "2 lot 8 species=hake\n3 start\n", stderr }
+  })
+}
+
+test "a range is set aside even if another has taken the place of one of its ticks" with scenarios {
+  stdout = "{first_lot}\n2 start\n3-4 tick 2\n5 tick 3\n6 stop\n7 end\n"
+  with_tool(() => {
+    record("office", "{first_lot}, 2 start, 4 tick, 5 tick 3, 6 stop, 7 end")
+    record("east", "3-4 tick 2")
+    record("west", "4-5 tick 4")
+    expect run_command("merge office east west") == CommandResult { stdout }
+  })
+}
+
+test "a range whose ticks were all heard must add up to them" with scenarios {
+  places = "messages 4-5 (west, line 1) and message 5 (office, line 5)"
+  with_tool(() => {
+    record("office", "{first_lot}, {three_ticks}")
+    record("east", "3-4 tick 2")
+    record("west", "4-5 tick 3")
+    expect run_command("notes office east west")
+      == refused("conflict between {places}: the ticks inside the range don't fit its count")
+  })
+}

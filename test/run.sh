@@ -60,5 +60,17 @@ if [ -w /dev/full ]; then
   expect_text err 'the feed has no end'
 fi
 
+# A late beginning is reported above the output, and the other warnings below it.
+lot='2 lot 8 species=cod grade=A vessel=Tern boxes=10 price=60.00 step=0.25'
+printf '%s\n' "$lot" '4 lot 9' > late
+expect_exit 1 sh -c '"$PROGRAM" merge late 2>&1'
+diff - out <<END
+fishclock: the feed begins at message 2, so earlier lots aren't shown
+$lot
+4 lot 9
+fishclock: message 3 was lost
+fishclock: the feed has no end, so messages after 4 may be missing
+END
+
 expect_exit 0 "$PROGRAM" --help
 expect_text out usage
