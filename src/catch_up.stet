@@ -6,6 +6,7 @@ import ./gap { Gap }
 import ./lot { gaps_in }
 import ./message { Message, Number, Span }
 import ./turns { kind_of }
+import ./warning { Warning, gap_warnings }
 
 pub table Unavailable | message: Str {
   no_lot              | "no lot has been described by that point in the feed"
@@ -103,3 +104,10 @@ fn merged_ticks(earlier: Message, later: Message) -> Message? {
 }
 
 pub fn CatchUp.encode(self) -> Text { @messages.map(message => "{message.encode()}\n").join("") }
+
+pub fn CatchUp.warnings(self) -> List<Warning> {
+  var warnings = gap_warnings(@gaps)
+  if @skipped_range is some(span) { warnings.push(:skipped_range(span)) }
+  if not @missing_fields.is_empty() { warnings.push(:missing_fields(@missing_fields)) }
+  warnings
+}

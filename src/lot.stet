@@ -86,12 +86,6 @@ pub fn gaps_in(lots: [Lot]) -> List<(Span, Gap)> {
   gaps
 }
 
-// The number of the feed's first message, if that describes a lot in full and isn't message 1.
-pub fn late_start(lots: [Lot]) -> Number? {
-  event = try lots.first()?.events.first()
-  if event.what is :opened and event.message > 1 { event.message } else { none }
-}
-
 // Whether the message comes in its turn, and agrees with all that's known about the lot.
 pub spec fn can_follow(lot: Lot, signal: Signal) -> Bool {
   lot.clock.phase() == kind_of(signal).from and match (lot.clock, signal) {

@@ -3,16 +3,16 @@ import cli
 import io
 import ./auction
 import ./catch_up { CatchUp }
-import ./caveats { Caveats }
 import ./conflict { Conflict }
 import ./feed
-import ./gap { Gap }
-import ./lot { Lot, gaps_in, late_start }
-import ./message { Span }
+import ./lot { Lot }
+import ./message
 import ./notes
 import ./problem { BadLine, Place }
 import ./recording { Line }
+import ./shortfall { Shortfall }
 import ./stops
+import ./warning { Warning }
 
 // Decodes the feed of a falling-price fish auction clock. Pools the messages of every FILE into
 // one feed, or reads standard input if there's none.
@@ -51,45 +51,12 @@ fn Command.files(self) -> [cli.File] {
   }
 }
 
-const exit_messages_lost: u8 = 1
+const exit_incomplete: u8 = 1
 const exit_refused: u8 = 2
 const exit_output_lost: u8 = 3
 const exit_reader_gone: u8 = 141  // What a shell reports for a closed pipe.
 
-// A feed may begin late, as a catch-up does, or stop short of its end, as in mid-morning. Each is
-// worth a warning, but neither is a loss.
-data Outcome {
-  output: Text,
-  losses: List<Text>,
-  late_start: message.Number? = none,
-  no_end_after: message.Number? = none,
-}
-
-fn describe_losses(gaps: [(Span, Gap)]) -> List<Text> {
-  gaps.map(((span, gap)) => {
-    loss = if span.size() == 1 { "message {span} was lost" } else { "messages {span} were lost" }
-    if gap.may_hold_whole_sale() { "{loss}, so whole sales may be missing" } else { loss }
-  })
-}
-
-fn describe_omissions(replay: CatchUp) -> List<Text> {
-  var omissions = describe_losses(replay.gaps)
-  if replay.skipped_range is some(span) {
-    omissions.push("messages {span} are one range of ticks, so the catch-up ends before them")
-  }
-
-  if not replay.missing_fields.is_empty() {
-    fields = replay.missing_fields.join(", ")
-    omissions.push("the catch-up's lot leaves out what isn't known: {fields}")
-  }
-
-  omissions
-}
-
-fn no_end_after(entries: [feed.Entry]) -> message.Number? {
-  last = try entries.last()
-  if last.message.signal is :end { none } else { last.message.span.last }
-}
+data Outcome { output: Text, warnings: List<Warning> }
 
 fn read_feed(files: [cli.File]) -> List<feed.Entry> {
   if files.is_empty() { return feed.parse(io.stdin().read_all()) }
@@ -102,20 +69,14 @@ fn read_feed(files: [cli.File]) -> List<feed.Entry> {
   feed.pool(lines)
 }
 
-fn report_on<E>(files: [cli.File], report: fn([feed.Entry], [Lot]) -> Text fails E) -> Outcome {
+fn report_on<E>(
+  files: [cli.File],
+  report: fn([feed.Entry], [Lot], Shortfall) -> Text fails E,
+) -> Outcome {
   entries = read_feed(files)
   lots = auction.decode(entries)
-  var losses = describe_losses(gaps_in(lots))
-  if entries.last() is some(last) and last.message.signal is :stop(_) {
-    losses.push("the feed ends before the take for sale {last.message.span}")
-  }
-
-  Outcome {
-    output: report(entries, lots),
-    losses,
-    late_start: late_start(lots),
-    no_end_after: no_end_after(entries),
-  }
+  shortfall = Shortfall(entries, lots)
+  Outcome { output: report(entries, lots, shortfall), warnings: shortfall.warnings() }
 }
 
 fn run(command: Command) -> Outcome {
@@ -123,18 +84,17 @@ fn run(command: Command) -> Outcome {
   claim io.print_error never called
 
   match command {
-    :notes(counter) => report_on(counter.files, (entries, lots) => {
-      caveats = Caveats(entries, lots)
+    :notes(counter) => report_on(counter.files, (_, lots, shortfall) => {
       match counter.buyer {
-        some(name) => notes.report_for(lots, name.text(), caveats)
-        none => notes.report(lots, caveats)
+        some(name) => notes.report_for(lots, name.text(), shortfall)
+        none => notes.report(lots, shortfall)
       }
     })
-    :stops(source) => report_on(source.files, (_, lots) => stops.report(lots))
-    :merge(source) => report_on(source.files, (entries, _) => feed.encode(entries))
+    :stops(source) => report_on(source.files, (_, lots, _) => stops.report(lots))
+    :merge(source) => report_on(source.files, (entries, _, _) => feed.encode(entries))
     :catch_up(join) => {
       replay = CatchUp(read_feed(join.files), join.at)
-      Outcome { output: replay.encode(), losses: describe_omissions(replay) }
+      Outcome { output: replay.encode(), warnings: replay.warnings() }
     }
   }
 }
@@ -169,6 +129,22 @@ fn write_output(output: Str) -> u8? {
   none
 }
 
+// Prints the output and its warnings, and returns the exit code. A late beginning is reported
+// above the output, where the earlier lots would have been.
+fn print(outcome: Outcome) -> u8 {
+  for warning in outcome.warnings {
+    if warning is :begins_late(_) { warn(warning.text()) }
+  }
+
+  write_failure = write_output(outcome.output)
+  for warning in outcome.warnings {
+    if warning is not :begins_late(_) { warn(warning.text()) }
+  }
+
+  if write_failure is some(exit_code) { return exit_code }
+  if outcome.warnings.any(warning => warning.means_incomplete()) { exit_incomplete } else { 0 }
+}
+
 fn main() -> u8 {
   command = cli.read<Command>("fishclock") catch e { return cli.report(e) }
   outcome = run(command) catch e {
@@ -183,16 +159,5 @@ fn main() -> u8 {
     return exit_refused
   }
 
-  if outcome.late_start is some(number) {
-    warn("the feed begins at message {number}, so earlier lots aren't shown")
-  }
-
-  write_failure = write_output(outcome.output)
-  for loss in outcome.losses { warn(loss) }
-  if outcome.no_end_after is some(number) {
-    warn("the feed has no end, so messages after {number} may be missing")
-  }
-
-  if write_failure is some(exit_code) { return exit_code }
-  if outcome.losses.is_empty() { 0 } else { exit_messages_lost }
+  print(outcome)
 }

@@ -151,7 +151,10 @@ test "each gap gets one warning, which says if it could hide a sale" (
 ) {
   witness = after_outages(actions, outages, has_end: each(false, true))
   expected = witness.silences.map(silence => warning_for(silence))
-  expect describe_losses(gaps_in(auction.decode(feed.parse(witness.feed())))) == expected
+  entries = feed.parse(witness.feed())
+  warnings = Shortfall(entries, auction.decode(entries)).warnings()
+  losses = warnings.filter(warning => warning is :lost(_, _))
+  expect losses.map(warning => warning.text()) == expected
 }
 
 test "a feed that ends between a stop and its take is incomplete" with scenarios {
@@ -450,7 +453,7 @@ test "damaged input is decoded or refused, without a panic" (position: u16, new_
   if new_byte is some(byte) { input[index] = byte } else { input.truncate(index) }
   entries = feed.parse(input) catch _ { return }
   lots = auction.decode(entries) catch _ { return }
-  _ = notes.report(lots, Caveats(entries, lots))
+  _ = notes.report(lots, Shortfall(entries, lots))
   _ = stops.report(lots)
 }
 

@@ -1,11 +1,11 @@
 // The buyers' sale notes.
 import unicode
-import ./caveats { Caveats }
 import ./cells { cell }
 import ./description { Description }
 import ./lot { Lot }
 import ./message { Number }
 import ./round { Money }
+import ./shortfall { Shortfall }
 import ./stock { Sale }
 
 // One line of a note.
@@ -108,10 +108,10 @@ fn purchases(items: [Item], is_final: Bool) -> Text {
   unicode.format_table(rows, [:right, :right, :left, :left, :left, :right, :right, :right])
 }
 
-fn note(buyer: Text?, items: [Item], caveats: Caveats) -> Text {
+fn note(buyer: Text?, items: [Item], shortfall: Shortfall) -> Text {
   claim succeeds == total_fits(items)
 
-  reasons = caveats.reasons()
+  reasons = shortfall.reasons_not_final()
   var text = "Sale note for {buyer else "an unknown buyer"}\n"
   text += purchases(items, is_final: reasons.is_empty())
   text += "Total due: {total_due(items)}"
@@ -169,11 +169,12 @@ spec fn every_total_fits(lots: [Lot]) -> Bool {
 }
 
 // One note for each buyer, in order of name. Sales whose buyer isn't known come last.
-fn all_notes(lots: [Lot], caveats: Caveats) -> List<Text> {
+fn all_notes(lots: [Lot], shortfall: Shortfall) -> List<Text> {
   claim succeeds == every_total_fits(lots)
   claim if succeeds {
     every buyer: Text? {
-      bought_by(lots, buyer).is_empty() or result.has(note(buyer, bought_by(lots, buyer), caveats))
+      bought_by(lots, buyer).is_empty()
+        or result.has(note(buyer, bought_by(lots, buyer), shortfall))
     }
   }
 
@@ -181,18 +182,18 @@ fn all_notes(lots: [Lot], caveats: Caveats) -> List<Text> {
   var buyers = by_buyer.keys()
   buyers.sort_by(buyer => (buyer is none, buyer else ""))
   prove every buyer: Text? { by_buyer.has(buyer) == buyers.has(buyer) }
-  notes = buyers.map(buyer => note(buyer, by_buyer[buyer], caveats))
+  notes = buyers.map(buyer => note(buyer, by_buyer[buyer], shortfall))
   prove every buyer in buyers { total_fits(items_of(by_buyer, buyer)) }
   prove every buyer: Text? { total_fits(items_of(by_buyer, buyer)) } by { cases buyers.has(buyer) }
   notes
 }
 
-pub fn report(lots: [Lot], caveats: Caveats) -> Text { all_notes(lots, caveats).join("\n") }
+pub fn report(lots: [Lot], shortfall: Shortfall) -> Text { all_notes(lots, shortfall).join("\n") }
 
 // One buyer's note, even if they bought nothing.
-pub fn report_for(lots: [Lot], buyer: Text, caveats: Caveats) -> Text {
+pub fn report_for(lots: [Lot], buyer: Text, shortfall: Shortfall) -> Text {
   // It's made from all of this buyer's sales, and from nobody else's.
-  claim if succeeds { result == note(buyer, bought_by(lots, buyer), caveats) }
+  claim if succeeds { result == note(buyer, bought_by(lots, buyer), shortfall) }
   claim succeeds == every_total_fits(lots)
 
   by_buyer = items_by_buyer(lots)
@@ -200,5 +201,5 @@ pub fn report_for(lots: [Lot], buyer: Text, caveats: Caveats) -> Text {
   // Anyone's total that's too large refuses the feed, as it does for the full report.
   for _, items in by_buyer { _ = total_due(items) }
 
-  note(buyer, by_buyer.get(buyer) else [], caveats)
+  note(buyer, by_buyer.get(buyer) else [], shortfall)
 }

@@ -6,8 +6,8 @@ import ./witness { Witness, after_one_outage, after_outages, for_every_loss, sho
 fn notes_of(input: Str, buyer: Text? = none) -> Text {
   entries = feed.parse(input)
   lots = auction.decode(entries)
-  caveats = Caveats(entries, lots)
-  if buyer is some(name) { report_for(lots, name, caveats) } else { report(lots, caveats) }
+  shortfall = Shortfall(entries, lots)
+  if buyer is some(name) { report_for(lots, name, shortfall) } else { report(lots, shortfall) }
 }
 
 fn expected_lines(truth: Harbor) -> List<Text> {

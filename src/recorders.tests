@@ -1,9 +1,9 @@
 // Recordings of the model auction, and the rules that must hold however many are pooled.
 import ./auction
-import ./caveats { Caveats }
 import ./feed
 import ./harbor { Action, Harbor, Outage, as_feed, money, unpadded }
 import ./notes
+import ./shortfall { Shortfall }
 import ./witness { Witness, for_every_loss, short_auctions }
 
 pub type Recorder =
@@ -61,7 +61,7 @@ fn confirmed_by(lines: [Text]) -> List<Text>? {
   entries = feed.parse(as_feed(lines)) catch _ { return none }
   lots = auction.decode(entries) catch _ { return none }
   var sales = List<Text>(), heading = ""
-  for line in unpadded(notes.report(lots, Caveats(entries, lots))) {
+  for line in unpadded(notes.report(lots, Shortfall(entries, lots))) {
     if line.starts_with("Sale note") { heading = line }
     if line.ends_with(" confirmed") { sales.push("{heading}: {line}") }
   }
@@ -122,7 +122,7 @@ fn expect_final_notes_to_be_whole(truth: Harbor, lines: [Text]) {
   entries = feed.parse(as_feed(lines))
   lots = auction.decode(entries)
   for buyer in harbor.buyers {
-    note = unpadded(notes.report_for(lots, buyer, Caveats(entries, lots)))
+    note = unpadded(notes.report_for(lots, buyer, Shortfall(entries, lots)))
     if note.any(line => line.starts_with("Not final: ")) { continue }
 
     for sale in truth.sales.filter(sale => sale.buyer == buyer) {
