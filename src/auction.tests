@@ -1,15 +1,12 @@
-import ./harbor { Action, Changes, Harbor, Outage, TrueLot, as_feed }
+import ./harbor { Action, Changes, Harbor, Outage, TrueLot }
+import ./helpers { as_feed, feed_of, first_lot }
 import ./problem { Place }
 import ./stock { Balance, Sale }
 import ./description { Description }
 import ./witness { Witness, after_outages, for_every_loss, short_auctions }
 
-const first_lot = "1 lot 7 species=cod grade=A vessel=Tern boxes=10 price=60 step=0.25"
-
 // Decodes the first lot's message, and then these, which have commas between them.
-fn lots_after(messages: Str) -> List<Lot> {
-  decode(feed.parse("{first_lot}\n{messages.replace(", ", "\n")}\n"))
-}
+fn lots_after(messages: Str) -> List<Lot> { decode(feed.parse(feed_of("{first_lot}, {messages}"))) }
 
 fn sales_after(messages: Str) -> List<Sale> {
   lots_after(messages).flat_map(lot => copy lot.stock.sales)

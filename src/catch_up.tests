@@ -1,4 +1,5 @@
-import ./harbor { Action, Harbor, Outage, as_feed }
+import ./harbor { Action, Harbor, Outage }
+import ./helpers { as_feed, first_lot }
 import ./lot { Lot }
 import ./witness { Witness, for_every_loss, short_auctions }
 
@@ -9,9 +10,9 @@ test "a display that catches up decodes the rest as if it had been there" (
   lines = Harbor(actions, has_end: each(false, true)).lines_heard(outages)
   entries = feed.parse(as_feed(lines))
   all_along = auction.decode(entries)
-  first_lot = entries.find_where(entry => entry.message.signal is :lot(_, _)) else return
+  earliest = entries.find_where(entry => entry.message.signal is :lot(_, _)) else return
   var lot_number: Number? = none
-  for index in first_lot..entries.size {
+  for index in earliest..entries.size {
     if entries[index].message.signal is :lot(number, _) { lot_number = number }
     current = all_along.find_where(lot => lot.number == lot_number) else panic("a lot is missing")
     replay = CatchUp(entries, entries[index].message.span.last).encode()
@@ -29,10 +30,10 @@ fn from_lot(lots: [Lot], number: Int) -> [Lot] {
 
 // Joins after each number in turn, even one that was lost.
 fn expect_same_display(witness: Witness) {
-  first_lot = witness.lots_heard().first() else return
+  earliest = witness.lots_heard().first() else return
   entries = feed.parse(witness.feed())
   all_along = auction.decode(entries)
-  for at in first_lot..=entries[entries.size - 1].message.span.last {
+  for at in earliest..=entries[entries.size - 1].message.span.last {
     replay = CatchUp(entries, at).encode()
     rest = witness.heard.filter(number => number > at).map(number => "{witness.line(number)}\n")
     joined = auction.decode(feed.parse(replay + rest.join("")))
@@ -78,32 +79,30 @@ test "beside the whole feed, the logs of displays that caught up after losses ch
   expect pooled.last()?.message == whole.last()?.message
 }
 
-const whole_lot = "1 lot 7 species=cod grade=A vessel=Tern boxes=10 price=60.00 step=0.25\n"
-
 fn replay_of(input: Str, at: Number? = none) -> Text { CatchUp(feed.parse(input), at).encode() }
 
 test "ticks are merged on each side of a gap, and never across it" {
-  expect replay_of("{whole_lot}2 start\n3 tick\n4-5 tick 3\n6 tick\n8 tick\n9 tick 2\n")
-    == "{whole_lot}2 start\n3-6 tick 5\n8-9 tick 3\n"
+  expect replay_of("{first_lot}\n2 start\n3 tick\n4-5 tick 3\n6 tick\n8 tick\n9 tick 2\n")
+    == "{first_lot}\n2 start\n3-6 tick 5\n8-9 tick 3\n"
 }
 
 test "ticks whose sum wouldn't fit stay apart" {
-  input = "{whole_lot}3 tick {Int.max_value()}\n4 tick\n"
+  input = "{first_lot}\n3 tick {Int.max_value()}\n4 tick\n"
   expect replay_of(input) == input
 }
 
 test "joining inside a range of ticks ends the catch-up before it" {
-  input = "{whole_lot}2 start\n3-5 tick 3\n"
-  expect replay_of(input, each(2..=4)) == "{whole_lot}2 start\n"
+  input = "{first_lot}\n2 start\n3-5 tick 3\n"
+  expect replay_of(input, each(2..=4)) == "{first_lot}\n2 start\n"
   expect replay_of(input, 5) == input
 }
 
 test "a field that a lost lot may have changed is left out" {
-  expect replay_of("{whole_lot}3 lot 9 grade=B\n") == "3 lot 9 grade=B\n"
+  expect replay_of("{first_lot}\n3 lot 9 grade=B\n") == "3 lot 9 grade=B\n"
 }
 
 test "a display can join at the end, and no later, whatever follows it" {
-  input = "{whole_lot}2 end\n{each("", "5 lot 8\n")}"
-  expect replay_of(input, 2) == "{whole_lot}2 end\n"
+  input = "{first_lot}\n2 end\n{each("", "5 lot 8\n")}"
+  expect replay_of(input, 2) == "{first_lot}\n2 end\n"
   expect replay_of(input, each(3..=6)) fails Unavailable.past_the_end
 }

@@ -1,4 +1,5 @@
 import ./conflict { Conflict }
+import ./helpers { feed_of }
 import ./problem { BadLine }
 
 test "blank lines and comments are skipped, and still counted" {
@@ -73,7 +74,7 @@ test "a conflict over a field names the two copies that give it" {
 }
 
 // The messages have commas between them.
-fn kept_of(messages: Str) -> Text { pooled("{messages.replace(", ", "\n")}\n").join(", ") }
+fn kept_of(messages: Str) -> Text { pooled(feed_of(messages)).join(", ") }
 
 test kept_of {
   "3-4 tick 6, 4 tick 5, 3 tick"                   => "3 tick, 4 tick 5"
@@ -103,7 +104,7 @@ table Clash       | messages: Str                                    | reason: c
 
 test "what doesn't fit inside a range is a conflict" {
   case = each(Clash.all)
-  input = "{case.messages.replace(", ", "\n")}\n"
+  input = feed_of(case.messages)
   expect lines_in_conflict(input) == case.lines
   _ = parse(input) catch Conflict(found) { expect found.reason == case.reason }
 }

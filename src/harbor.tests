@@ -1,5 +1,6 @@
 // A model auction for the tests. It sends a feed, and keeps its own record of what really
 // happened, without calling the decoder.
+import ./helpers { money }
 
 type Small = Int where 0 <= it <= 3
 
@@ -55,8 +56,6 @@ pub data Harbor {
   remaining: Int = 5,
   sends_each_tick: Bool = false,  // This gives a round up to six tick messages, and not just two.
 }
-
-pub fn money(cents: Int) -> Text { "{cents / 100}.{(cents % 100).zero_pad(2)}" }
 
 pub fn Harbor.new(
   actions: [Action],
@@ -192,14 +191,3 @@ test "only the outages lose lines" {
   expect harbor.lines_heard([]) == harbor.lines
   expect harbor.lines_heard([Outage { heard: 1, lost: 2 }])[1..] == ["4 tick", "5 stop"]
 }
-
-pub fn known<T: Shown>(is_known: Bool, value: T) -> Text {
-  if is_known { "{value}" } else { "?" }
-}
-
-// A report's lines, with one space between their words.
-pub fn unpadded(report: Str) -> List<Text> {
-  report.lines().map(line => line.words().list().join(" "))
-}
-
-pub fn as_feed(lines: [Text]) -> Text { lines.join("\n") + "\n" }

@@ -1,8 +1,10 @@
 // These tests run the real main on a simulated machine.
 import random
 import server/scenarios { CommandResult, run_command, start_command, write_file }
-import ./harbor { Action, Harbor, Outage, as_feed, unpadded }
-import ./recorders { Recorder, lot_in_full }
+import ./decoding { notes_unless_refused }
+import ./harbor { Action, Harbor, Outage }
+import ./helpers { as_feed, feed_of, first_lot, unpadded }
+import ./recorders { Recorder, lot_in_full, without_mistaken }
 import ./witness { Silence, Witness, after_outages }
 
 const morning: Str = embed "../examples/morning.feed"
@@ -86,9 +88,9 @@ test "a sale is unresolved if it depends on a lost message" with scenarios {
   })
 }
 
-// Runs `notes` on the morning's first lot, and then these messages, which have commas between them.
+// Runs `notes` on the first lot's message, and then these messages, which have commas between them.
 fn notes_after(messages: Str) -> CommandResult {
-  run_command("notes", input: "{morning.lines()[0]}\n{messages.replace(", ", "\n")}\n")
+  run_command("notes", input: feed_of("{first_lot}, {messages}"))
 }
 
 const not_ended = "Not final: the feed has no end"
@@ -335,7 +337,7 @@ test "catch-up passes on the gaps in its own lot" with scenarios {
 
 test "catch-up reports each gap since its lot opened, even if that may have hidden a lot"
     with scenarios {
-  input = "{morning.lines()[0]}\n3 start\n4 stop\n6 start\n7 stop anna\n"
+  input = "{first_lot}\n3 start\n4 stop\n6 start\n7 stop anna\n"
   stderr = "fishclock: message 2 was lost\nfishclock: message 5 was lost\n"
   with_tool(() => {
     expect run_command("catch-up", input: input)
@@ -398,7 +400,7 @@ test "a feed that begins just one message late gets a warning" with scenarios {
   stderr =
     "fishclock: the feed begins at message 2, so earlier lots aren't shown\n" + no_end_warning(2)
   with_tool(() => {
-    expect run_command("notes", input: "2{morning.lines()[0][1..]}\n") == CommandResult { stderr }
+    expect run_command("notes", input: "2{first_lot[1..]}\n") == CommandResult { stderr }
   })
 }
 
@@ -451,10 +453,8 @@ test "damaged input is decoded or refused, without a panic" (position: u16, new_
   var input = copy morning.bytes
   index = Int(position) % input.size
   if new_byte is some(byte) { input[index] = byte } else { input.truncate(index) }
-  entries = feed.parse(input) catch _ { return }
-  lots = auction.decode(entries) catch _ { return }
-  _ = notes.report(lots, Shortfall(entries, lots))
-  _ = stops.report(lots)
+  if notes_unless_refused(input) is none { return }
+  _ = stops.report(auction.decode(feed.parse(input)))
 }
 
 test "a reader that goes away ends the tool with 141" with scenarios {
@@ -506,10 +506,8 @@ test "a conflict gives its message and both lines, even after --at" with scenari
   })
 }
 
-const first_lot = "1 lot 7 species=cod grade=A vessel=Tern boxes=10 price=60.00 step=0.25"
-
 // Writes a recording of these messages, which have commas between them.
-fn record(name: Str, messages: Str) { write_file(name, "{messages.replace(", ", "\n")}\n") }
+fn record(name: Str, messages: Str) { write_file(name, feed_of(messages)) }
 
 test "a second recording supplies what the first one lost" with scenarios {
   stdout = """
@@ -757,7 +755,7 @@ test "a catch-up exits with 0 just if it has all that the display needs" (
   recorders: [Recorder; 2],
 ) with scenarios {
   truth = Harbor(actions, has_end: true, sends_each_tick: true)
-  honest = recorders.filter(recorder => recorder is not :mistaken(_, _))
+  honest = without_mistaken(recorders)
   with_tool(() => {
     write_file("feed", as_feed(honest.flat_map(recorder => recorder.lines(truth))))
     for at in truth.numbers() {

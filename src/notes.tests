@@ -1,14 +1,9 @@
 import ./auction
+import ./decoding { notes_of }
 import ./feed
-import ./harbor { Action, Harbor, Outage, TrueSale, as_feed, known, money, unpadded }
+import ./harbor { Action, Harbor, Outage, TrueSale }
+import ./helpers { as_feed, known, money, unpadded }
 import ./witness { Witness, after_one_outage, after_outages, for_every_loss, short_auctions }
-
-fn notes_of(input: Str, buyer: Text? = none) -> Text {
-  entries = feed.parse(input)
-  lots = auction.decode(entries)
-  shortfall = Shortfall(entries, lots)
-  if buyer is some(name) { report_for(lots, name, shortfall) } else { report(lots, shortfall) }
-}
 
 fn expected_lines(truth: Harbor) -> List<Text> {
   var lines = List<Text>()

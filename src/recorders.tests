@@ -1,9 +1,7 @@
 // Recordings of the model auction, and the rules that must hold however many are pooled.
-import ./auction
-import ./feed
-import ./harbor { Action, Harbor, Outage, as_feed, money, unpadded }
-import ./notes
-import ./shortfall { Shortfall }
+import ./decoding { notes_of, notes_unless_refused }
+import ./harbor { Action, Harbor, Outage }
+import ./helpers { as_feed, money, unpadded }
 import ./witness { Witness, for_every_loss, short_auctions }
 
 pub type Recorder =
@@ -11,6 +9,10 @@ pub type Recorder =
   | display(joins: u8)
   | resend(position: u8)
   | mistaken(position: u8, words: u8)
+
+pub fn without_mistaken(recorders: [Recorder]) -> List<Recorder> {
+  recorders.filter(recorder => recorder is not :mistaken(_, _))
+}
 
 const mistakes: List<Text> = [
   "start", "start 4", "tick 2", "stop", "stop cleo", "take 2", "void 3", "void 4", "void 7", "end",
@@ -58,10 +60,9 @@ pub fn Recorder.lines(self, truth: Harbor) -> List<Text> {
 
 // Each confirmed sale, with the heading of the note that it's on, or none if the lines are refused.
 fn confirmed_by(lines: [Text]) -> List<Text>? {
-  entries = feed.parse(as_feed(lines)) catch _ { return none }
-  lots = auction.decode(entries) catch _ { return none }
+  printout = try notes_unless_refused(as_feed(lines))
   var sales = List<Text>(), heading = ""
-  for line in unpadded(notes.report(lots, Shortfall(entries, lots))) {
+  for line in unpadded(printout) {
     if line.starts_with("Sale note") { heading = line }
     if line.ends_with(" confirmed") { sales.push("{heading}: {line}") }
   }
@@ -76,7 +77,7 @@ test "true recordings are never refused, and confirm only what the whole feed do
   truth = Harbor(actions, has_end: true)
   whole = confirmed_by(truth.lines) else panic("the whole feed was refused")
   var lines = copy truth.lines.last_items(1)
-  for recorder in recorders.filter(recorder => recorder is not :mistaken(_, _)) {
+  for recorder in without_mistaken(recorders) {
     lines += recorder.lines(truth)
     expect confirmed_by(lines) is some(sales) and sales.all(sale => whole.has(sale))
   }
@@ -119,10 +120,8 @@ test "that holds for any log or line, true or not, after any loss from a short a
 
 // This goes by what really happened, and not by the rules for when a note says that it isn't final.
 fn expect_final_notes_to_be_whole(truth: Harbor, lines: [Text]) {
-  entries = feed.parse(as_feed(lines))
-  lots = auction.decode(entries)
   for buyer in harbor.buyers {
-    note = unpadded(notes.report_for(lots, buyer, Shortfall(entries, lots)))
+    note = unpadded(notes_of(as_feed(lines), buyer))
     if note.any(line => line.starts_with("Not final: ")) { continue }
 
     for sale in truth.sales.filter(sale => sale.buyer == buyer) {
@@ -139,7 +138,7 @@ test "a note that looks final has every sale that stands, and bills none that wa
 ) {
   truth = Harbor(actions, has_end: true)
   var pooled = List<Text>()
-  for recorder in recorders.filter(recorder => recorder is not :mistaken(_, _)) {
+  for recorder in without_mistaken(recorders) {
     lines = recorder.lines(truth)
     expect_final_notes_to_be_whole(truth, pooled + lines.first_items(Int(position) % lines.size))
     pooled += lines

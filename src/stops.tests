@@ -1,6 +1,7 @@
 import ./auction
 import ./feed
-import ./harbor { Action, Outage, known, money, unpadded }
+import ./harbor { Action, Outage }
+import ./helpers { known, money, unpadded }
 import ./witness {
   Silence, Witness, after_one_outage, after_outages, for_every_loss, short_auctions,
 }
