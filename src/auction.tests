@@ -173,7 +173,7 @@ test "whatever is lost, all that is stated is true" (actions: List<Action>, outa
   expect_no_guess(truth, truth.lines_heard(outages))
 }
 
-test "that holds for every way to lose messages from a short auction" {
+test "all that is stated is true after any loss from a short auction" {
   sell: Action = :sell(none, [0, 0], 1, 2)
   truth = Harbor([
     :sell(1, [2, 0], 0, 3),
@@ -221,7 +221,7 @@ test "a void is accepted just if its sale can have happened" (
   expect_just_possible_voids(after_outages(actions, outages))
 }
 
-test "that holds for a void after any loss from a short auction" {
+test "a void is accepted just if its sale can have happened, after any loss from a short auction" {
   for_every_loss(each(short_auctions), witness => expect_just_possible_voids(witness))
 }
 
@@ -261,6 +261,6 @@ test "a sale is accepted just if its boxes may still be there" (
   expect_no_box_sold_twice(after_outages(actions, outages))
 }
 
-test "that holds for a sale after any loss from a short auction" {
+test "a sale is accepted just if its boxes may still be there, after any loss from a short auction" {
   for_every_loss(each(short_auctions), witness => expect_no_box_sold_twice(witness))
 }

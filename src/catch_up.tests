@@ -46,7 +46,7 @@ fn expect_same_display(witness: Witness) {
   }
 }
 
-test "that holds at every point, after any loss from a short auction" {
+test "a display that catches up anywhere decodes the rest alike, after any loss from a short auction" {
   for_every_loss(each(short_auctions), witness => expect_same_display(witness))
 }
 

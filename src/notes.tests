@@ -168,7 +168,7 @@ test "a feed that has its end never bills a voided sale, whatever was lost" (
   }
 }
 
-test "that holds after any loss from a short auction" {
+test "a feed that has its end never bills a voided sale, after any loss from a short auction" {
   for_every_loss(each(short_auctions), witness => {
     if witness.heard.has(witness.truth.lines.size) { expect_no_void_billed(witness) }
   })

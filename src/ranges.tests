@@ -96,7 +96,7 @@ test "any five messages among four numbers are pooled as the model says" {
 type Ticks = Int where 1 <= it <= 3
 data Stretch { first: Int, size: Int } where 1 <= first <= 8 and 1 <= size <= 8
 
-test "so are ranges over a longer round, even if one miscounts" (
+test "ranges over a longer round are pooled as the model says, even if one miscounts" (
   ticks: [Ticks; 8],
   is_heard: [Bool; 8],
   stretches: List<Stretch>,

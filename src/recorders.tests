@@ -112,7 +112,7 @@ fn expect_sales_to_stay(witness: Witness) {
   }
 }
 
-test "that holds for any log or line, true or not, after any loss from a short auction" {
+test "no log or line, true or not, changes a confirmed sale of a short auction that has its end" {
   for_every_loss(each(short_auctions), witness => {
     if witness.heard.has(witness.truth.lines.size) { expect_sales_to_stay(witness) }
   })

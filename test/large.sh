@@ -4,6 +4,13 @@ set -eu
 
 lot='1 lot 1 species=cod grade=A vessel=Tern boxes=200000 price=10.00 step=0.01'
 
+# Runs a command that must exit with 1.
+with_losses() {
+  code=0
+  "$PROGRAM" "$@" > out 2> err || code=$?
+  test "$code" -eq 1
+}
+
 # A million messages, in 200,000 lots of one sale each.
 awk -v lot="$lot" 'BEGIN {
   print lot
@@ -40,24 +47,18 @@ awk -v lot="$lot" 'BEGIN {
     n++
   }
   print ++n, "lot 2"
-}' > many_gaps
+}' > possible_voids
 
-with_losses() {
-  code=0
-  "$PROGRAM" "$@" many_gaps > out 2> err || code=$?
-  test "$code" -eq 1
-}
-
-with_losses notes
+with_losses notes possible_voids
 test "$(grep -c 'unresolved: may be void$' out)" -eq 200000
 test "$(grep -c '^Not final: the feed has no end$' out)" -eq 200000
 mv err warnings
-with_losses notes --buyer buyer7
+with_losses notes --buyer buyer7 possible_voids
 test "$(grep -c 'unresolved: may be void$' out)" -eq 1
 cmp warnings err
-with_losses stops
+with_losses stops possible_voids
 test "$(grep -c ' lost ' out)" -eq 200000
-with_losses catch-up --at 1000000
+with_losses catch-up --at 1000000 possible_voids
 test "$(wc -l < out)" -eq 800001
 
 # One lot of 200,000 sales that were lost whole, each of which is voided at the end.
@@ -68,9 +69,9 @@ awk -v lot="$lot" 'BEGIN {
     print 5 * i + 6, "stop"
   }
   for (i = 0; i < 200000; i++) print 1000002 + i, "void", 5 * i + 3
-}' > many_gaps
+}' > lost_sales
 
-with_losses stops
+with_losses stops lost_sales
 test "$(grep -c ' void ' out)" -eq 200000
 
 # Two shuffled recordings of the million messages, each of which lost some that the other heard.
