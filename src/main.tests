@@ -1,20 +1,13 @@
 // These tests run the real main on a simulated machine.
-import random
 import server/scenarios { CommandResult, run_command, start_command, write_file }
 import ./decoding { notes_unless_refused }
 import ./harbor { Action, Harbor, Outage }
-import ./helpers { as_feed, feed_of, first_lot, unpadded }
+import ./helpers { as_feed, first_lot, unpadded }
 import ./recorders { Recorder, lot_in_full, without_mistaken }
-import ./witness { Silence, Witness, after_outages }
-
-const morning: Str = embed "../examples/morning.feed"
-
-fn with_tool(scene: fn()) {
-  scenarios.run(main, autostart: false, files: [("morning", morning)], scene)
-}
-
-fn refused(reason: Str) -> CommandResult {
-  CommandResult { exit_code: 2, stderr: "fishclock: {reason}\n" }
+import ./witness { Witness, after_outages }
+import ./end_to_end/scene {
+  anna_billed, joining_at_17, morning, morning_without, no_end_warning, notes_after, record,
+  refused, sale_to_anna, scatter, three_ticks, warning_for, with_tool,
 }
 
 test "notes prints a note for each buyer" with scenarios {
@@ -59,11 +52,6 @@ test "stops prints the price and the boxes at every stop" with scenarios {
   })
 }
 
-fn morning_without(first: Int, last: Int) -> Text {
-  lines = morning.lines()
-  (lines[..first - 1] + lines[last..]).join("\n") + "\n"
-}
-
 // Each row drops messages from the morning's feed, and gives a line of the notes that follows.
 table Loss        | first: Int | last: Int | line: Str {
   tick            | 3          | 3         | "4 7 cod A Tern 4 ? ? unresolved: price"
@@ -86,11 +74,6 @@ test "a sale is unresolved if it depends on a lost message" with scenarios {
     expect ran.exit_code == 1
     expect unpadded(ran.stdout).has(loss.line)
   })
-}
-
-// Runs `notes` on the first lot's message, and then these messages, which have commas between them.
-fn notes_after(messages: Str) -> CommandResult {
-  run_command("notes", input: feed_of("{first_lot}, {messages}"))
 }
 
 const not_ended = "Not final: the feed has no end"
@@ -136,17 +119,6 @@ test "lost messages are reported" with scenarios {
   })
 }
 
-fn warning_for(silence: Silence) -> Text {
-  (first, last) = (silence.first, silence.last)
-  loss = if first == last {
-    "message {first} was lost"
-  } else {
-    "messages {first}-{last} were lost"
-  }
-
-  if silence.could_hide_sale() { "{loss}, so whole sales may be missing" } else { loss }
-}
-
 test "each gap gets one warning, which says if it could hide a sale" (
   actions: List<Action>,
   outages: List<Outage>,
@@ -167,20 +139,6 @@ test "a feed that ends between a stop and its take is incomplete" with scenarios
     expect ran.stderr
       == "fishclock: the feed ends before the take for sale 19\n" + no_end_warning(19)
   })
-}
-
-const sale_to_anna = "2 start, 3 tick 12, 4 stop anna, 5 take 4"
-
-const anna_billed = """
-  Sale note for anna
-  sale  lot  species  grade  vessel  boxes  price  amount  status
-     4    7  cod      A      Tern        4  57.00  228.00  confirmed
-  Total due: 228.00
-
-  """
-
-fn no_end_warning(last: Int) -> Text {
-  "fishclock: the feed has no end, so messages after {last} may be missing\n"
 }
 
 test "a feed with no end is billed as it stands, with a warning" with scenarios {
@@ -294,12 +252,6 @@ const joining_at_8 = """
   5 take 4
   6 start 58.00
   7-8 tick 6
-
-  """
-
-const joining_at_17 = """
-  16 lot 8 species=haddock grade=A vessel=Tern boxes=6 price=41.00 step=0.25
-  17 start
 
   """
 
@@ -506,9 +458,6 @@ test "a conflict gives its message and both lines, even after --at" with scenari
   })
 }
 
-// Writes a recording of these messages, which have commas between them.
-fn record(name: Str, messages: Str) { write_file(name, feed_of(messages)) }
-
 test "a second recording supplies what the first one lost" with scenarios {
   stdout = """
     Sale note for anna
@@ -604,8 +553,6 @@ test "a range must leave a tick for each number that wasn't heard" with scenario
   })
 }
 
-const three_ticks = "2 start, 3 tick, 4 tick, 5 tick, 6 stop anna, 7 take 4, 8 end"
-
 test "two catch-ups may overlap where each of their ticks was heard" with scenarios {
   stdout = """
     Sale note for anna
@@ -690,19 +637,6 @@ test "merge warns and refuses just as stops does" with scenarios {
     expect run_command("merge", input: morning.replace("take 5", "take 7"))
       == refused("line 15: the lot has too few boxes left for this sale")
   })
-}
-
-// Shuffles the lines into the files x, y and z. Each goes in once or twice.
-fn scatter(lines: [Text], seed: u64) {
-  var rng = random.new(seed), files: List<List<Text>> = [[], [], []]
-  for line in lines {
-    for _ in 0..rng.between(1, 2) { files[rng.below(3)].push(line) }
-  }
-
-  for index, name in ["x", "y", "z"] {
-    rng.shuffle(edit files[index])
-    write_file(name, as_feed(files[index]))
-  }
 }
 
 test "recordings that hold every message between them give the whole feed's notes" (
