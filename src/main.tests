@@ -1,4 +1,5 @@
-// These tests run the real main on a simulated machine.
+// The command as a whole: its reports on a whole feed, bad input, and output that isn't read. The
+// other tests that run the real main are in end_to_end/, with a file for each subject.
 import server/scenarios { CommandResult, run_command, start_command, write_file }
 import ./decoding { notes_unless_refused }
 import ./harbor { Action, Outage }
@@ -47,6 +48,24 @@ test "stops prints the price and the boxes at every stop" with scenarios {
   input = morning.replace("21 end", "21 lot 9\n22 start\n23 tick 40\n24 stop\n25 end")
   with_tool(() => {
     expect run_command("stops", input: input) == CommandResult { stdout }
+  })
+}
+
+test "stops shows a round with no buyer, a void and a sale at 0.00" with scenarios {
+  stdout = """
+    message  lot  event     start  step  ticks  price  buyer  boxes  sold  remaining
+          1    7  lot                                            10     0         10
+          4    7  sale      60.00  0.25     12  57.00  anna       4     4          6
+          8    7  no buyer  58.00  0.25      8  56.00                   4          6
+          9    7  void 4                               anna       4     0         10
+         12    7  sale       1.00  0.25      4   0.00  bram      10    10          0
+
+    """
+  unsold = "6 start 58.00, 7 tick 8, 8 stop"
+  given_away = "10 start 1.00, 11 tick 4, 12 stop bram, 13 take 10"
+  with_tool(() => {
+    record("office", "{first_lot}, {sale_to_anna}, {unsold}, 9 void 4, {given_away}, 14 end")
+    expect run_command("stops office") == CommandResult { stdout }
   })
 }
 
@@ -126,23 +145,5 @@ test "the warnings are the same whether or not the output is read" (
       expect process.wait_for_exit(1m) is not none
       expect process.stderr() == run_command(command).stderr
     }
-  })
-}
-
-test "stops shows a round with no buyer, a void and a sale at 0.00" with scenarios {
-  stdout = """
-    message  lot  event     start  step  ticks  price  buyer  boxes  sold  remaining
-          1    7  lot                                            10     0         10
-          4    7  sale      60.00  0.25     12  57.00  anna       4     4          6
-          8    7  no buyer  58.00  0.25      8  56.00                   4          6
-          9    7  void 4                               anna       4     0         10
-         12    7  sale       1.00  0.25      4   0.00  bram      10    10          0
-
-    """
-  unsold = "6 start 58.00, 7 tick 8, 8 stop"
-  given_away = "10 start 1.00, 11 tick 4, 12 stop bram, 13 take 10"
-  with_tool(() => {
-    record("office", "{first_lot}, {sale_to_anna}, {unsold}, 9 void 4, {given_away}, 14 end")
-    expect run_command("stops office") == CommandResult { stdout }
   })
 }
