@@ -1,7 +1,7 @@
 // Decodes a whole feed into lots.
 import ./copies { check_unchanged }
 import ./description { Description }
-import ./feed { Entry }
+import ./entry { Entry }
 import ./gap { Gap }
 import ./lot { Lot, has_no_sales }
 import ./message { Message, Number, Span }

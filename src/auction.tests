@@ -1,3 +1,4 @@
+import ./feed
 import ./harbor { Action, Changes, Harbor, Outage, TrueLot }
 import ./helpers { as_feed, feed_of, first_lot }
 import ./problem { Place }

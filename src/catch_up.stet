@@ -1,7 +1,7 @@
 // Catch-up messages for a display that joins in the middle of a lot. They replay the lot in the
 // feed's own words and numbers, so later voids still find their sales, and a gap stays a gap.
 import ./auction
-import ./feed { Entry }
+import ./entry { Entry, accounts_for_every_number }
 import ./gap { Gap }
 import ./lot { gaps_in }
 import ./message { Message, Number, Span }
@@ -32,7 +32,7 @@ pub fn CatchUp.new(entries: [Entry], at: Number?) -> CatchUp {
   }
 
   // A catch-up with nothing to report ends just where the display joins.
-  claim if succeeds and at is some(number) and feed.accounts_for_every_number(entries) {
+  claim if succeeds and at is some(number) and accounts_for_every_number(entries) {
     result.messages.last()?.span.last == number
       or not result.gaps.is_empty()
       or result.skipped_range is not none

@@ -1,3 +1,4 @@
+import ./feed
 import ./harbor { Action, Harbor, Outage }
 import ./helpers { as_feed, first_lot }
 import ./lot { Lot }

@@ -1,6 +1,7 @@
 import ./conflict { Conflict }
 import ./helpers { feed_of }
-import ./problem { BadLine }
+import ./message { Span }
+import ./problem { BadLine, Place }
 
 test "blank lines and comments are skipped, and still counted" {
   entries = parse("# Monday\r\n\r\n1 start\r\n2 tick\n")

@@ -4,6 +4,7 @@ import io
 import ./auction
 import ./catch_up { CatchUp }
 import ./conflict { Conflict }
+import ./entry { Entry }
 import ./feed
 import ./lot { Lot }
 import ./message
@@ -58,7 +59,7 @@ const exit_reader_gone: u8 = 141  // What a shell reports for a closed pipe.
 
 data Outcome { output: Text, warnings: List<Warning> }
 
-fn read_feed(files: [cli.File]) -> List<feed.Entry> {
+fn read_feed(files: [cli.File]) -> List<Entry> {
   if files.is_empty() { return feed.parse(io.stdin().read_all()) }
 
   var lines = List<Line>()
@@ -71,7 +72,7 @@ fn read_feed(files: [cli.File]) -> List<feed.Entry> {
 
 fn report_on<E>(
   files: [cli.File],
-  report: fn([feed.Entry], [Lot], Shortfall) -> Text fails E,
+  report: fn([Entry], [Lot], Shortfall) -> Text fails E,
 ) -> Outcome {
   entries = read_feed(files)
   lots = auction.decode(entries)

@@ -1,86 +1,74 @@
-// Checks each range of ticks against the messages inside it.
+// Chooses between a range of ticks and the messages inside it, by README.md's two rules.
 import ./conflict { Conflict }
-import ./message { Message }
+import ./entry { Entry }
+import ./message { Message, Span }
 import ./recording { Line }
+import ./tick_run { Singles, TickRun, ticks_in }
 
-// The messages so far that aren't inside a range, in order. Those that are have been checked
-// against their range, which stands for them from then on. A range whose ticks were all heard one
-// by one is set aside, so it overlaps nothing.
-pub type Nesting { outermost: List<read Line> = [], singles: Singles = Singles {} }
+pub type Pool {
+  kept: List<Entry> = [],
+  // What a new range is checked against. Once a range has been checked, it stands here for all
+  // that's inside it, whichever of them were kept.
+  outermost: List<read Line> = [],
+  // The first rule counts even the ticks that another range stands for, so it asks this instead.
+  run: TickRun = TickRun(),
+}
 
-pub fn Nesting.new() -> Nesting { Nesting {} }
+pub fn Pool.new() -> Pool { Pool {} }
 
-// Returns whether narrower messages cover all of this one's numbers. Each span is added once, in
-// order of its last number, and after those inside it.
-pub fn Nesting.add(edit self, line: read Line) -> Bool {
-  from line
+// Adds the message that these copies agree on. Each span is added once, in order of its last
+// number, and after those inside it.
+pub fn Pool.add(edit self, take heard: Message, copies: [Line]) {
+  from copies
 
-  if line.message.span.size() == 1 {
-    @singles.add(line)
-  } else if @singles.cover(line) {
-    return true
+  line = copies[0]
+  if heard.span.size() == 1 {
+    @run.add(line)
+    @outermost.push(line)
+    @keep(heard, copies)
+  } else if @run.singles_for(heard.span) is some(singles) {
+    // The first rule: a range is set aside if each of its numbers was heard as a single tick.
+    check_total(line, singles)
+  } else {
+    // The second rule: any other range must fit the messages inside it. They're kept if they cover
+    // all of its numbers, and otherwise it's kept in their place.
+    inside = @first_overlap(heard.span)
+    parts = @outermost[inside..]
+    if find_conflict(line, parts) is some(conflict) { fail conflict }
+    if not covers(parts, line) { @keep(heard, copies) }
+    @outermost.truncate(inside)
+    @outermost.push(line)
+  }
+}
+
+// The index in `outermost` from which the messages overlap this span.
+fn Pool.first_overlap(self, span: Span) -> Size {
+  earlier = @outermost.find_last_where(line => line.message.span.last < span.first)
+  if earlier is some(index) { index + 1 } else { 0 }
+}
+
+// Keeps the message, in place of any that are inside it.
+fn Pool.keep(edit self, take heard: Message, copies: [Line]) {
+  while @kept.last() is some(last) and last.message.span.last >= heard.span.first {
+    _ = @kept.pop()
   }
 
-  first = line.message.span.first
-  earlier = @outermost.find_last_where(other => other.message.span.last < first)
-  inside = if earlier is some(index) { index + 1 } else { 0 }
-  is_covered = is_covered_by(line, @outermost[inside..])
-  @outermost.truncate(inside)
-  @outermost.push(line)
-  is_covered
+  @kept.push(Entry(heard, copies, earlier: @kept))
 }
 
-spec fn ticks_in(line: Line) -> Int {
-  if line.message.signal is :tick(count) { count } else { 0 }
+pub fn Pool.finish(take self) -> List<Entry> { take @kept }
+
+fn check_total(range: Line, singles: Singles) {
+  // Setting the range aside neither gains nor loses a tick.
+  claim if succeeds { singles.total == ticks_in(range) }
+
+  if range.message.signal is :tick(count) and singles.total == count { return }
+  fail find_conflict(range, singles.lines) else panic("ticks that don't add up can't all fit")
 }
 
-// The latest unbroken run of tick messages that have one number each. The running totals save
-// adding them up again for each of the many ranges that a long round may have.
-type Singles { ticks: List<read Line> = [], totals: List<i128> = [0] }
-  claim @totals.size == @ticks.size + 1
-  claim every i in 0..@totals.size { @totals[i] == @ticks[..i].sum(tick => ticks_in(tick)) }
-  claim every i, tick in @ticks { is_single_tick(tick, @ticks[0].message.span.first + i) }
-
-spec fn is_single_tick(line: Line, number: Int) -> Bool {
-  line.message.signal is :tick(_)
-    and line.message.span.first == number
-    and line.message.span.last == number
-}
-
-fn Singles.add(edit self, line: read Line) {
-  from line
-  require line.message.span.size() == 1
-
-  :tick(count) = line.message.signal else return
-  if @ticks.last()?.message.span.last != line.message.span.first - 1 {
-    @ticks.clear()
-    @totals.truncate(1)
-  }
-
-  @totals.push(@totals[@ticks.size] + count)
-  @ticks.push(line)
-}
-
-// Returns whether the run ends with a tick for each of the range's numbers.
-fn Singles.cover(self, range: Line) -> Bool {
-  // Setting the range aside loses no number, and neither gains nor loses a tick.
-  claim if succeeds and result {
-    inside = @ticks[@ticks.size - range.message.span.size()..]
-    inside.sum(tick => ticks_in(tick)) == ticks_in(range)
-      and every i, tick in inside { is_single_tick(tick, range.message.span.first + i) }
-  }
-
-  Message { span, signal } = range.message
-  :tick(count) = signal else return false
-  if @ticks.last()?.message.span.last != span.last or @ticks.size < span.size() { return false }
-
-  // If the totals differ, going through the ticks finds the one to name in the conflict.
-  start = @ticks.size - span.size()
-  @totals[@ticks.size] - @totals[start] == count or is_covered_by(range, @ticks[start..])
-}
-
-// `parts` are the messages that overlap the range, and don't overlap each other.
-fn is_covered_by(range: Line, parts: [read Line]) -> Bool {
+// Returns a conflict with the first part that doesn't fit. `parts` are the messages that overlap
+// the range, and don't overlap each other.
+fn find_conflict(range: Line, parts: [read Line]) -> Conflict? {
   spec unheard = range.message.span.size() - parts.sum(part => part.message.span.size())
   spec spare = ticks_in(range) - parts.sum(part => ticks_in(part))
   spec fits = (if unheard == 0 { spare == 0 } else { spare >= unheard }) and every part in parts {
@@ -89,25 +77,31 @@ fn is_covered_by(range: Line, parts: [read Line]) -> Bool {
 
   // Whichever of the range and its parts is kept, no tick is gained or lost, and no other message
   // is dropped.
-  claim if succeeds and range.message.signal is :tick(_) and not parts.is_empty() {
-    fits and result == (unheard == 0)
+  claim if result is none and range.message.signal is :tick(_) and not parts.is_empty() {
+    fits and covers(parts, range) == (unheard == 0)
   }
 
-  :tick(count) = range.message.signal else return false
+  :tick(count) = range.message.signal else return none
   var ticks_left: Int = count, numbers_left: Int = range.message.span.size()
   for part in parts {
-    Message { span, signal } = part.message
+    span = part.message.span
     if span.first < range.message.span.first {
-      fail Conflict { one: range, other: part, reason: :ranges_overlap }
+      return Conflict { one: range, other: part, reason: :ranges_overlap }
     }
 
-    :tick(ticks) = signal else fail Conflict { one: range, other: part, reason: :not_a_tick }
+    :tick(ticks) = part.message.signal
+      else return Conflict { one: range, other: part, reason: :not_a_tick }
+
     ticks_left -= ticks
     numbers_left -= span.size()
     if ticks_left < numbers_left or (numbers_left == 0 and ticks_left > 0) {
-      fail Conflict { one: range, other: part, reason: :wrong_count }
+      return Conflict { one: range, other: part, reason: :wrong_count }
     }
   }
 
-  numbers_left == 0
+  none
+}
+
+fn covers(parts: [read Line], range: Line) -> Bool {
+  parts.sum(part => part.message.span.size()) == range.message.span.size()
 }

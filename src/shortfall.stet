@@ -1,5 +1,5 @@
 // What a feed lacks. The warnings and a note's "Not final" line are both made from this.
-import ./feed { Entry }
+import ./entry { Entry }
 import ./gap { Gap }
 import ./lot { Lot, gaps_in }
 import ./message { Number, Span }
