@@ -1,11 +1,11 @@
 // Catch-up messages for a display that joins in the middle of a lot. They replay the lot in the
 // feed's own words and numbers, so later voids still find their sales, and a gap stays a gap.
 import ./auction
+import ./description { Description }
 import ./entry { Entry, accounts_for_every_number }
 import ./gap { Gap }
-import ./lot { gaps_in }
+import ./lot { Lot, gaps_in }
 import ./message { Message, Number, Span }
-import ./turns { kind_of }
 import ./warning { Warning, gap_warnings }
 
 pub table Unavailable | message: Str {
@@ -39,20 +39,74 @@ pub fn CatchUp.new(entries: [Entry], at: Number?) -> CatchUp {
   }
 
   heard = if at is some(number) { entries_through(entries, number) } else { entries }
-  lots = auction.decode(heard)
-  opening =
-    heard.find_last_where(entry => entry.message.signal is :lot(_, _)) else fail Unavailable.no_lot
-  current =
-    lots.find_last_where(lot => lot.number is not none) else panic("a lot message opens a lot")
-  lot_number = lots[current].number else panic("it was found by having a number")
-  description = lots[current].description
+  current = current_lot(auction.decode(heard)) else fail Unavailable.no_lot
+  since_opening = heard[count_through(heard, current.opened_at)..]
+  var catch_up = CatchUp {
+    messages: with_ticks_merged(current.opening(), since_opening),
+    gaps: current.gaps,
+    skipped_range: none,
+    missing_fields: current.description.missing_fields(),
+  }
 
-  var messages: List<Message> = [
-    Message { ..heard[opening].message, signal: :lot(lot_number, description) },
-  ]
-  for done, entry in heard[opening + 1..] {
-    invariant messages.last()?.span.last == heard[opening + done].message.span.last
+  if at is some(number) and heard.last() is some(last) and entries.get(heard.size) is some(next) {
+    catch_up.join_between(last, next, number)
+  }
 
+  catch_up
+}
+
+fn entries_through(entries: [Entry], at: Number) -> [Entry] {
+  ending = entries.first_where(entry => entry.message.signal is :end) else entries.last()
+  if ending is some(last) and last.message.span.last < at { fail Unavailable.past_the_end }
+  entries[..count_through(entries, at)]
+}
+
+fn count_through(entries: [Entry], number: Number) -> Size {
+  entries.partition_point(entry => entry.message.span.last <= number)
+}
+
+// The last lot whose message was heard, and the gaps since then.
+data CurrentLot {
+  opened_at: Number,
+  number: Number,
+  description: Description,
+  gaps: List<(Span, Gap)>,
+}
+
+fn current_lot(lots: [Lot]) -> CurrentLot? {
+  for index, lot in reverse lots {
+    (some(opened_at), some(number)) = (lot.opened_at, lot.number) else continue
+    return CurrentLot {
+      opened_at,
+      number,
+      description: lot.description,
+      gaps: gaps_in(lots[index..]),
+    }
+  }
+
+  none
+}
+
+// The lot's message, with every field that's known.
+fn CurrentLot.opening(self) -> Message {
+  Message {
+    span: Span { first: @opened_at, last: @opened_at },
+    signal: :lot(@number, @description),
+  }
+}
+
+// The display may join during a gap or a range. Only `next`, which isn't replayed, reveals that.
+fn CatchUp.join_between(edit self, last: Entry, next: Entry, at: Number) {
+  if next.lost_before is some(lost) and lost.first <= at {
+    @gaps.push((lost, Gap.between(last.message.signal, lost, next.message.signal)))
+  }
+
+  if next.message.span.first <= at { @skipped_range = next.message.span }
+}
+
+fn with_ticks_merged(opening: Message, rest: [Entry]) -> List<Message> {
+  var messages: List<Message> = [opening]
+  for entry in rest {
     last = messages.size - 1
     if merged_ticks(messages[last], entry.message) is some(both) {
       messages[last] = both
@@ -61,25 +115,7 @@ pub fn CatchUp.new(entries: [Entry], at: Number?) -> CatchUp {
     }
   }
 
-  var gaps = gaps_in(lots[current..]), skipped_range: Span? = none
-
-  // If the display joins during a gap or a range, only the entry after the replay reveals that.
-  if entries.get(heard.size) is some(next) and at is some(number) {
-    if next.lost_before is some(lost) and lost.first <= number {
-      from = kind_of(heard[heard.size - 1].message.signal).to
-      gaps.push((lost, Gap { from, to: kind_of(next.message.signal).from, size: lost.size() }))
-    }
-
-    if next.message.span.first <= number { skipped_range = next.message.span }
-  }
-
-  CatchUp { messages, gaps, skipped_range, missing_fields: description.missing_fields() }
-}
-
-fn entries_through(entries: [Entry], at: Number) -> [Entry] {
-  ending = entries.first_where(entry => entry.message.signal is :end) else entries.last()
-  if ending is some(last) and last.message.span.last < at { fail Unavailable.past_the_end }
-  entries[..entries.partition_point(entry => entry.message.span.last <= at)]
+  messages
 }
 
 // Returns one message for two ticks in a row, unless their count wouldn't fit.

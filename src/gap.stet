@@ -1,10 +1,14 @@
 // What a run of lost messages may have held. Messages come in a fixed order, so a short gap has
 // room for only a few kinds: one message lost between two ticks can only have been a tick.
-import ./message { Span }
-import ./turns { Kind, Phase }
+import ./message { Signal, Span }
+import ./turns { Kind, Phase, kind_of }
 
 // `from` and `to` are the clock's phases just before and just after the lost messages.
 pub data Gap { from: Phase, to: Phase, size: Int }
+
+pub fn Gap.between(before: Signal, lost: Span, after: Signal) -> Gap {
+  Gap { from: kind_of(before).to, to: kind_of(after).from, size: lost.size() }
+}
 
 table fewest_messages(from: Phase, to: Phase) -> Int {
   :idle    | :idle    => 0

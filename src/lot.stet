@@ -38,6 +38,7 @@ pub data Event { message: Number, what: Happening, balance: Balance? }
 
 pub type Lot {
   pub readonly number: Number?,
+  pub readonly opened_at: Number?,  // The number of its lot message, if that was heard.
   pub readonly description: Description,
   pub readonly stock: Stock,
   pub readonly clock: ClockState = :idle,
@@ -62,13 +63,13 @@ pub fn Lot.new(message: Number, number: Number, description: Description) -> Lot
   claim result.number == number and result.description == description
   claim result.clock == :idle and has_no_sales(result)
 
-  var lot = Lot { number, description, stock: Stock(description.boxes) }
+  var lot = Lot { number, opened_at: message, description, stock: Stock(description.boxes) }
   lot.record(message, :opened)
   lot
 }
 
 pub fn Lot.unknown() -> Lot {
-  Lot { number: none, description: Description {}, stock: Stock(none) }
+  Lot { number: none, opened_at: none, description: Description {}, stock: Stock(none) }
 }
 
 fn Lot.record(edit self, message: Number, what: Happening) {

@@ -30,8 +30,8 @@ pub fn Shortfall.new(entries: [Entry], lots: [Lot]) -> Shortfall {
 }
 
 fn late_start(lots: [Lot]) -> Number? {
-  event = try lots.first()?.events.first()
-  if event.what is :opened and event.message > 1 { event.message } else { none }
+  first = try lots.first()?.opened_at
+  if first > 1 { first } else { none }
 }
 
 fn has_unnamed_sale(lot: Lot) -> Bool {
