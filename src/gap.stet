@@ -34,7 +34,7 @@ pub fn Gap.may_hold(self, kind: Kind) -> Bool {
 pub fn Gap.may_hold_whole_sale(self) -> Bool {
   // If the clock was stopped, the first lost message ends a sale that is already known.
   rest = if @from == :stopped { Gap { ..self, from: :idle, size: @size - 1 } } else { self }
-  rest.may_hold(:sale)
+  rest.may_hold(:take)
 }
 
 // The numbers that such a sale can have. Its stop needs a running clock before it, and after it

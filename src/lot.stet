@@ -93,7 +93,7 @@ pub spec fn can_follow(lot: Lot, signal: Signal) -> Bool {
     (:running(some(round)), :tick(count)) =>
       round.step.units * (round.ticks + count) <= round.start.units
     (_, :stop(_)) => lot.stock.sold + 1 <= (lot.description.boxes else Int.max_value())
-    (_, :sale(boxes)) => lot.stock.sold + boxes <= (lot.description.boxes else Int.max_value())
+    (_, :take(boxes)) => lot.stock.sold + boxes <= (lot.description.boxes else Int.max_value())
     (_, :void(sale)) => can_void(lot.stock, sale)
     else => true
   }
@@ -135,7 +135,7 @@ pub fn Lot.hear(edit self, number: Number, signal: Signal) {
       and sale.number == number
   }
 
-  claim if succeeds and signal is :sale(boxes) and old @clock is :stopped(sale) {
+  claim if succeeds and signal is :take(boxes) and old @clock is :stopped(sale) {
     @stock.sales == old @stock.sales + [Sale { ..sale, boxes }]
   }
 
@@ -145,7 +145,7 @@ pub fn Lot.hear(edit self, number: Number, signal: Signal) {
   }
 
   // Only a take or a void changes a sale, and a void changes just the one that it names.
-  claim if signal is not :sale(_) | :void(_) { identical(@stock, old @stock) }
+  claim if signal is not :take(_) | :void(_) { identical(@stock, old @stock) }
   claim @stock.blind_spots == old @stock.blind_spots
   claim if succeeds and signal is :void(named) {
     not can_void(@stock, named)
@@ -176,7 +176,7 @@ pub fn Lot.hear(edit self, number: Number, signal: Signal) {
       if @stock.is_sold_out() { fail Problem.oversold }
       @clock = :stopped(Sale { number, buyer, boxes: none, round })
     }
-    (:stopped(sale), :sale(boxes)) => @settle(Sale { ..sale, boxes })
+    (:stopped(sale), :take(boxes)) => @settle(Sale { ..sale, boxes })
     else => fail out_of_turn(@clock.phase())
   }
 }

@@ -18,37 +18,37 @@ import ./warning { Warning }
 // Decodes the feed of a falling-price fish auction clock. Pools the messages of every FILE into
 // one feed, or reads standard input if there's none.
 type Command =
-  | notes(Counter)  // print each buyer's sale note
-  | stops(Source)   // print the price and the remaining boxes at every stop
-  | catch_up(Join)  // print the messages that a display needs to join in the middle of a lot
-  | merge(Source)   // print the pooled feed, for the archive
+  | notes(NotesOptions)    // print each buyer's sale note
+  | stops(FileOptions)     // print the price and the remaining boxes at every stop
+  | catch_up(JoinOptions)  // print the messages that a display needs to join in the middle of a lot
+  | merge(FileOptions)     // print the pooled feed, for the archive
 
-data Source { files: List<cli.File> }
+data FileOptions { files: List<cli.File> }
 
-// A name in the feed may begin with a dash. The rule is on the record, since a narrowed AnyText
-// doesn't accept one.
-data Counter {
+// A buyer's name may begin with a dash, and `cli.AnyText` lets `--buyer` take one that does. Keep
+// the `where` on the whole record, because on the buyer's own type it makes cli refuse such a name.
+data NotesOptions {
   files: List<cli.File>,
   buyer: cli.AnyText?,  // print only this buyer's note
 }
   where if buyer is some(name) { message.is_name(name.text()) } else { true },
     "--buyer must be one word, other than ?, with no control characters"
 
-data Join {
+data JoinOptions {
   files: List<cli.File>,
   at: message.Number?,  // join just after message N, and not at the end of the feed
 }
 
 Command is cli.Cli
-Source is cli.Cli { files as "FILE" }
-Counter is cli.Cli { files as "FILE", buyer as "--buyer NAME" }
-Join is cli.Cli { files as "FILE", at as "--at N" }
+FileOptions is cli.Cli { files as "FILE" }
+NotesOptions is cli.Cli { files as "FILE", buyer as "--buyer NAME" }
+JoinOptions is cli.Cli { files as "FILE", at as "--at N" }
 
 fn Command.files(self) -> [cli.File] {
   match self {
-    :notes(counter) => counter.files
-    :stops(source) | :merge(source) => source.files
-    :catch_up(join) => join.files
+    :notes(options) => options.files
+    :stops(options) | :merge(options) => options.files
+    :catch_up(options) => options.files
   }
 }
 
@@ -85,16 +85,16 @@ fn run(command: Command) -> Outcome {
   claim io.print_error never called
 
   match command {
-    :notes(counter) => report_on(counter.files, (_, lots, shortfall) => {
-      match counter.buyer {
+    :notes(options) => report_on(options.files, (_, lots, shortfall) => {
+      match options.buyer {
         some(name) => notes.report_for(lots, name.text(), shortfall)
         none => notes.report(lots, shortfall)
       }
     })
-    :stops(source) => report_on(source.files, (_, lots, _) => stops.report(lots))
-    :merge(source) => report_on(source.files, (entries, _, _) => feed.encode(entries))
-    :catch_up(join) => {
-      replay = CatchUp(read_feed(join.files), join.at)
+    :stops(options) => report_on(options.files, (_, lots, _) => stops.report(lots))
+    :merge(options) => report_on(options.files, (entries, _, _) => feed.encode(entries))
+    :catch_up(options) => {
+      replay = CatchUp(read_feed(options.files), options.at)
       Outcome { output: replay.encode(), warnings: replay.warnings() }
     }
   }

@@ -21,8 +21,8 @@ pub type Signal =
   | start(price: Price?)  // Without a price, the round starts at the lot's.
   | tick(count: Number)
   | stop(buyer: Text)
-  | pass                // A stop with no buyer.
-  | sale(boxes: Boxes)  // The feed calls this "take".
+  | pass  // A stop with no buyer.
+  | take(boxes: Boxes)
   | void(sale: Number)  // A sale goes by the number of its stop message.
   | end
 
@@ -56,7 +56,7 @@ fn parse_signal(words: [Str]) -> Signal {
     ["tick", count] => :tick(parse_number(count))
     ["stop"] => :pass
     ["stop", buyer] => :stop(parse_name(buyer))
-    ["take", boxes] => :sale(parse_number(boxes))
+    ["take", boxes] => :take(parse_number(boxes))
     ["void", sale] => :void(parse_number(sale))
     ["end"] => :end
     else => fail Problem.bad_message
@@ -115,7 +115,7 @@ pub fn Message.encode(self) -> Text {
     :tick(count) => "tick {count}"
     :pass => "stop"
     :stop(buyer) => "stop {buyer}"
-    :sale(boxes) => "take {boxes}"
+    :take(boxes) => "take {boxes}"
     :void(sale) => "void {sale}"
     :end => "end"
   }

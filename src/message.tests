@@ -8,7 +8,7 @@ test "each kind of message is read" {
   expect parse("1 start 58").signal == :start(58.00)
   expect parse("1 stop").signal == :pass
   expect parse("1 stop anna").signal == :stop("anna")
-  expect parse("1 take 4").signal == :sale(4)
+  expect parse("1 take 4").signal == :take(4)
   expect parse("9 void 5").signal == :void(5)
   expect parse("7 end").signal == :end
 }

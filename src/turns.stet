@@ -10,7 +10,7 @@ pub table Kind | from: Phase | to: Phase {
   tick         | :running    | :running
   pass         | :running    | :idle
   stop         | :running    | :stopped
-  sale         | :stopped    | :idle
+  take         | :stopped    | :idle
 }
 
 pub fn kind_of(signal: Signal) -> Kind {
@@ -21,7 +21,7 @@ pub fn kind_of(signal: Signal) -> Kind {
     :tick(_) => :tick
     :pass => :pass
     :stop(_) => :stop
-    :sale(_) => :sale
+    :take(_) => :take
     // An end comes wherever a lot could. It has no kind of its own, since no gap can hold one.
     :end => :lot
   }
