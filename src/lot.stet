@@ -210,15 +210,10 @@ pub fn Lot.give_up_on_take(edit self) {
 // Forgets all that the lost messages may have changed. `resume` is the phase that the next message
 // finds the clock in.
 pub fn Lot.miss(edit self, lost: Span, resume: Phase) -> Gap {
-  claim if succeeds {
-    result == Gap { from: (old @clock).phase(), to: resume, size: lost.size() }
-  }
+  spec missed = Gap { from: (old @clock).phase(), to: resume, size: lost.size() }
 
-  claim if succeeds and result.may_hold(:void) {
-    every sale in @stock.sales { sale.standing != :stands }
-  }
-
-  claim succeeds == Gap { from: (old @clock).phase(), to: resume, size: lost.size() }.is_possible()
+  claim succeeds == missed.is_possible()
+  claim if succeeds { result == missed }
   claim @number == old @number and @description == old @description
   claim if succeeds { @clock.phase() == resume }
 

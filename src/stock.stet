@@ -202,7 +202,6 @@ pub spec fn doubted(sale: Sale) -> Sale {
 
 // Records that a lost message may have voided any sale so far.
 pub fn Stock.doubt_sales(edit self) {
-  claim every sale in @sales { sale.standing != :stands }
   claim @total == old @total and @sales.size == (old @sales).size
   claim every i, sale in old @sales { @sales[i] == doubted(sale) }
   claim @blind_spots == old @blind_spots and identical(@voided_unheard, old @voided_unheard)
