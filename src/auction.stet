@@ -3,7 +3,7 @@ import ./copies { check_unchanged }
 import ./description { Description }
 import ./entry { Entry }
 import ./gap { Gap }
-import ./lot { Lot, has_no_sales }
+import ./lot { Lot, blind_spots_match_gaps, has_no_sales }
 import ./message { Message, Number, Span }
 import ./problem { BadLine, Problem }
 import ./turns { Phase, kind_of }
@@ -36,11 +36,21 @@ fn Outlook.rules_out_new_lot(self, last_lot_heard: Number?, lost: Span) -> Bool 
 }
 
 type Auction { closed: List<Lot> = [], current: Lot, last_lot_heard: Number? }
+  claim blind_spots_match_gaps(@closed + [@current])
+
+spec fn was_opened_by(lot: Lot, entries: [Entry]) -> Bool {
+  lot.opened_at is none or any entry in entries { entry.message.span.first == lot.opened_at }
+}
 
 pub fn decode(entries: [Entry]) -> List<Lot> {
   // No message comes after an end.
   claim if succeeds {
     every i in 1..entries.size { entries[i - 1].message.signal is not :end }
+  }
+
+  claim if succeeds { blind_spots_match_gaps(result) }
+  claim if succeeds {
+    every lot in result { was_opened_by(lot, entries) }
   }
 
   first = entries.first() else return []
@@ -52,6 +62,9 @@ pub fn decode(entries: [Entry]) -> List<Lot> {
   var auction = Auction { current: opening else Lot.unknown(), last_lot_heard: opening?.number }
   ahead = outlooks(entries)
   for index, entry in entries {
+    invariant was_opened_by(auction.current, entries)
+    invariant every lot in auction.closed { was_opened_by(lot, entries) }
+
     if index == 0 and opening is not none { continue }
     if index > 0 and entries[index - 1].message.signal is :end {
       fail BadLine { place: entry.place, problem: :after_end }
@@ -118,7 +131,11 @@ fn Auction.miss(edit self, lost: Span, resume: Phase, outlook: Outlook) {
   }
 }
 
-fn Auction.move_to(edit self, take next: Lot) { @closed.push(replace(edit @current, next)) }
+fn Auction.move_to(edit self, take next: Lot) {
+  proved require blind_spots_match_gaps(@closed + [@current, next])
+
+  @closed.push(replace(edit @current, next))
+}
 
 fn Auction.finish(take self) -> List<Lot> {
   @current.give_up_on_take()

@@ -2,7 +2,7 @@
 // feed's own words and numbers, so later voids still find their sales, and a gap stays a gap.
 import ./auction
 import ./description { Description }
-import ./entry { Entry, accounts_for_every_number }
+import ./entry { Entry, accounts_for_every_number, last_is_latest }
 import ./gap { Gap }
 import ./lot { Lot, gaps_in }
 import ./message { Message, Number, Span }
@@ -48,6 +48,12 @@ pub fn CatchUp.new(entries: [Entry], at: Number?) -> CatchUp {
     missing_fields: current.description.missing_fields(),
   }
 
+  prove if accounts_for_every_number(entries) {
+    catch_up.messages.last()?.span.last == heard.last()?.message.span.last
+  } by {
+    last_is_latest(heard)
+  }
+
   if at is some(number) and heard.last() is some(last) and entries.get(heard.size) is some(next) {
     catch_up.join_between(last, next, number)
   }
@@ -74,6 +80,10 @@ data CurrentLot {
 }
 
 fn current_lot(lots: [Lot]) -> CurrentLot? {
+  claim if result is some(current) {
+    any lot in lots { lot.opened_at == current.opened_at }
+  }
+
   for index, lot in reverse lots {
     (some(opened_at), some(number)) = (lot.opened_at, lot.number) else continue
     return CurrentLot {
@@ -105,6 +115,9 @@ fn CatchUp.join_between(edit self, last: Entry, next: Entry, at: Number) {
 }
 
 fn with_ticks_merged(opening: Message, rest: [Entry]) -> List<Message> {
+  claim if opening.signal is :lot(_, _) { result.first() == opening }
+  claim result.last()?.span.last == (rest.last()?.message.span.last else opening.span.last)
+
   var messages: List<Message> = [opening]
   for entry in rest {
     last = messages.size - 1

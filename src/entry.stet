@@ -39,3 +39,12 @@ pub spec fn accounts_for_every_number(entries: [Entry]) -> Bool {
     follows(if i == 0 { 0 } else { entries[i - 1].message.span.last }, entry)
   }
 }
+
+pub proof fn last_is_latest(entries: [Entry]) {
+  require accounts_for_every_number(entries)
+  claim if entries.last() is some(last) {
+    every entry in entries { entry.message.span.last <= last.message.span.last }
+  }
+
+  if entries.size > 1 { last_is_latest(entries[..entries.size - 1]) }
+}

@@ -52,6 +52,7 @@ pub type Lot {
       @description.boxes is some(total) and balance.sold + balance.remaining == total
     }
   }
+  claim every method { @opened_at == old @opened_at }
 
 pub spec fn has_no_sales(lot: Lot) -> Bool {
   lot.stock.sales.is_empty()
@@ -61,6 +62,7 @@ pub spec fn has_no_sales(lot: Lot) -> Bool {
 
 pub fn Lot.new(message: Number, number: Number, description: Description) -> Lot {
   claim result.number == number and result.description == description
+  claim result.opened_at == message
   claim result.clock == :idle and has_no_sales(result)
 
   var lot = Lot { number, opened_at: message, description, stock: Stock(description.boxes) }
@@ -76,7 +78,20 @@ fn Lot.record(edit self, message: Number, what: Happening) {
   @events.push(Event { message, what, balance: @stock.balance() })
 }
 
+pub spec fn has_gap_for_sale(lot: Lot) -> Bool {
+  any event in lot.events { event.what is :lost(_, gap) and gap.may_hold_whole_sale() }
+}
+
+// Whether the lots have a blind spot just if one of their gaps has room for a whole sale.
+pub spec fn blind_spots_match_gaps(lots: [Lot]) -> Bool {
+  (any lot in lots { not lot.stock.blind_spots.is_empty() })
+    == any lot in lots { has_gap_for_sale(lot) }
+}
+
 pub fn gaps_in(lots: [Lot]) -> List<(Span, Gap)> {
+  claim result.any(((_, gap)) => gap.may_hold_whole_sale())
+    == any lot in lots { has_gap_for_sale(lot) }
+
   var gaps = List<(Span, Gap)>()
   for lot in lots {
     for event in lot.events {
@@ -267,6 +282,7 @@ pub fn Lot.miss(edit self, lost: Span, resume: Phase) -> Gap {
 // After `miss`, passes the clock to an unknown lot that the lost messages may have opened.
 pub fn Lot.hand_over(edit self, lost: Span) -> Lot {
   claim result.number is none and result.description == Description {}
+  claim result.opened_at is none
   claim result.clock == old @clock and result.stock.sales.is_empty()
   claim @clock == :idle and identical(self, Lot { ..old self, clock: :idle })
 

@@ -1,6 +1,6 @@
 // Chooses between a range of ticks and the messages inside it, by README.md's two rules.
 import ./conflict { Conflict }
-import ./entry { Entry }
+import ./entry { Entry, accounts_for_every_number }
 import ./message { Message, Span }
 import ./recording { Line }
 import ./tick_run { Singles, TickRun, ticks_in }
@@ -13,6 +13,7 @@ pub type Pool {
   // The first rule counts even the ticks that another range stands for, so it asks this instead.
   run: TickRun = TickRun(),
 }
+  claim accounts_for_every_number(@kept)
 
 pub fn Pool.new() -> Pool { Pool {} }
 
@@ -49,6 +50,8 @@ fn Pool.first_overlap(self, span: Span) -> Size {
 
 // Keeps the message, in place of any that are inside it.
 fn Pool.keep(edit self, take heard: Message, copies: [Line]) {
+  claim every entry in @kept { entry.message == old heard or (old @kept).has(entry) }
+
   while @kept.last() is some(last) and last.message.span.last >= heard.span.first {
     _ = @kept.pop()
   }

@@ -1,7 +1,7 @@
 // What a feed lacks. The warnings and a note's "Not final" line are both made from this.
 import ./entry { Entry }
 import ./gap { Gap }
-import ./lot { Lot, gaps_in }
+import ./lot { Lot, blind_spots_match_gaps, gaps_in }
 import ./message { Number, Span }
 import ./warning { Warning, gap_warnings }
 
@@ -17,6 +17,8 @@ pub data Shortfall {
 }
 
 pub fn Shortfall.new(entries: [Entry], lots: [Lot]) -> Shortfall {
+  proved require blind_spots_match_gaps(lots)
+
   // There's no doubt just if no gap has room for a sale, and each sale is on a named note or void.
   claim not result.may_miss_sale == every lot in lots {
     lot.stock.blind_spots.is_empty()
