@@ -3,7 +3,7 @@ import ./conflict { Conflict }
 import ./entry { Entry, accounts_for_every_number }
 import ./message { Message, Span }
 import ./recording { Line }
-import ./tick_run { Singles, TickRun, ticks_in }
+import ./tick_run { Singles, TickRun, are_singles_for, ticks_in }
 
 pub type Pool {
   kept: List<Entry> = [],
@@ -23,17 +23,18 @@ pub fn Pool.add(edit self, take heard: Message, copies: [Line]) {
   from copies
 
   line = copies[0]
-  if heard.span.size() == 1 {
+  span = line.message.span
+  if span.size() == 1 {
     @run.add(line)
     @outermost.push(line)
     @keep(heard, copies)
-  } else if @run.singles_for(heard.span) is some(singles) {
+  } else if @run.singles_for(span) is some(singles) {
     // The first rule: a range is set aside if each of its numbers was heard as a single tick.
     check_total(line, singles)
   } else {
     // The second rule: any other range must fit the messages inside it. They're kept if they cover
     // all of its numbers, and otherwise it's kept in their place.
-    inside = @first_overlap(heard.span)
+    inside = @first_overlap(span)
     parts = @outermost[inside..]
     if find_conflict(line, parts) is some(conflict) { fail conflict }
     if not covers(parts, line) { @keep(heard, copies) }
@@ -62,7 +63,8 @@ fn Pool.keep(edit self, take heard: Message, copies: [Line]) {
 pub fn Pool.finish(take self) -> List<Entry> { take @kept }
 
 fn check_total(range: Line, singles: Singles) {
-  // Setting the range aside neither gains nor loses a tick.
+  // Setting the range aside loses no number, and neither gains nor loses a tick.
+  proved require are_singles_for(singles, range.message.span)
   claim if succeeds { singles.total == ticks_in(range) }
 
   if range.message.signal is :tick(count) and singles.total == count { return }
@@ -106,5 +108,5 @@ fn find_conflict(range: Line, parts: [read Line]) -> Conflict? {
 }
 
 fn covers(parts: [read Line], range: Line) -> Bool {
-  parts.sum(part => part.message.span.size()) == range.message.span.size()
+  parts.sum(part => i128(part.message.span.size())) == range.message.span.size()
 }

@@ -37,13 +37,16 @@ pub fn TickRun.add(edit self, line: read Line) {
 
 pub data Singles { lines: [read Line], total: i128 }
 
+// Whether there's a single tick for each of these numbers, and the total is theirs.
+pub spec fn are_singles_for(singles: Singles, span: Span) -> Bool {
+  singles.lines.size == span.size()
+    and singles.total == singles.lines.sum(tick => ticks_in(tick))
+    and every i, tick in singles.lines { is_single_tick(tick, span.first + i) }
+}
+
 // Returns none unless the run ends with a tick for each of these numbers.
 pub fn TickRun.singles_for(self, span: Span) -> Singles? {
-  claim if result is some(singles) {
-    singles.lines.size == span.size()
-      and singles.total == singles.lines.sum(tick => ticks_in(tick))
-      and every i, tick in singles.lines { is_single_tick(tick, span.first + i) }
-  }
+  claim if result is some(singles) { are_singles_for(singles, span) }
 
   if @ticks.last()?.message.span.last != span.last or @ticks.size < span.size() { return none }
   start = @ticks.size - span.size()
