@@ -163,6 +163,17 @@ test "merge prints each message once, in order, and joins no ticks" with scenari
   })
 }
 
+const office_sample: Str = embed "../../examples/office.feed"
+const quay_sample: Str = embed "../../examples/quay.feed"
+
+test "the two sample recordings merge into the whole morning" with scenarios {
+  with_tool(() => {
+    write_file("office", office_sample)
+    write_file("quay", quay_sample)
+    expect run_command("merge office quay") == CommandResult { stdout: morning }
+  })
+}
+
 test "merge keeps a display's fields, and a range that isn't covered" with scenarios {
   lot = "2 lot 8 species=hake grade=A vessel=Tern boxes=10 price=60.00 step=0.25"
   stdout = "{first_lot}\n{lot}\n3 start\n4-6 tick 4\n7 stop\n"
